@@ -1,0 +1,82 @@
+// One node's log, which may have holes, and how a new leader merges several of them.
+import ./entries { Entry, Position, Write, WriteId, filler }
+
+pub type Term = Size  // Each election has a higher one.
+
+// Holds part of the log of one leader, that of `term`. It never mixes the entries of two leaders'
+// logs, so its summaries always speak of the entries that belong in its holes.
+pub type Log {
+  pub readonly term: Term = 0,
+  pub readonly entries: List<Frozen<Entry>?> = [],
+  positions: Map<WriteId, Position> = Map(),
+}
+
+// A log from some position on.
+pub data Tail { term: Term, entries: List<Frozen<Entry>?> }
+
+pub fn Tail.get(self, offset: Int) -> Frozen<Entry>? { try @entries.get(offset) }
+
+pub fn Log.new() -> Log { Log {} }
+
+pub fn Log.size(self) -> Size { @entries.size }
+
+pub fn Log.get(self, position: Position) -> Frozen<Entry>? { try @entries.get(position) }
+
+pub fn Log.position_of(self, id: WriteId) -> Position? { @positions.get(id) }
+
+pub fn Log.tail(self, from: Position) -> Tail {
+  Tail { term: @term, entries: if from < @size() { copy @entries[from..] } else { [] } }
+}
+
+pub fn Log.store(edit self, position: Position, entry: Frozen<Entry>) {
+  @entries.grow_to(position + 1, none)
+  @entries[position] = entry
+  if entry.write is some(write) { @positions[write.id] = position }
+}
+
+// Returns the entry that puts `write` at the end. Only a leader's log will do, since it has no
+// holes.
+pub fn Log.next_entry(self, write: Write, look_behind: Size) -> Entry {
+  summary = List.filled_by(min(look_behind, @size()), back => {
+    earlier = @entries[@size() - 1 - back] else panic("a leader's log has no holes")
+    earlier.range()
+  })
+
+  Entry { write, summary }
+}
+
+// Switches to the log of a newer leader. The entries before `from` have to be committed, so that
+// both logs share them.
+pub fn Log.replace_tail(edit self, from: Position, tail: Tail) {
+  require from <= @size()
+
+  for dropped in @entries[from..] {
+    if dropped is some(entry) and entry.write is some(write) { @positions.swap_remove(write.id) }
+  }
+
+  @entries.truncate(from)
+  @term = tail.term
+  for offset, held in tail.entries {
+    if held is some(entry) { @store(from + offset, entry) }
+  }
+}
+
+// Merges the tails of a majority, which start at one position, into a tail with no holes for the
+// leader of `term`.
+//
+// Only the tails of the newest term count. They have all that was ever committed, since their
+// leader began with a merge too. An older tail may hold a write that a later leader never saw. If
+// that filled a hole, it could overlap a write that has already overtaken the hole.
+pub fn merge(tails: [Tail], term: Term) -> Tail {
+  newest_term = tails.map(tail => tail.term).max() else panic("a majority isn't empty")
+  var merged = List<Frozen<Entry>?>()
+  for tail in tails {
+    if tail.term != newest_term { continue }
+    merged.grow_to(tail.entries.size, Frozen.of(filler()))
+    for offset, held in tail.entries {
+      if held is not none { merged[offset] = held }
+    }
+  }
+
+  Tail { term, entries: merged }
+}
