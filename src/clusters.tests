@@ -1,0 +1,62 @@
+// A cluster whose test decides when each message arrives, if ever.
+import random
+import ./messages { Message, NodeId }
+import ./nodes { Config, Count, Election, Node }
+import ./samples { disk_blocks }
+
+pub data Cluster {
+  nodes: List<Node>,
+  in_flight: List<Message> = [],
+  elections: List<Election> = [],
+}
+
+pub fn Cluster.new(size: Count, look_behind: Size = 2) -> Cluster {
+  config = Config { nodes: size, blocks: disk_blocks, look_behind }
+  Cluster { nodes: List.filled_by(size, id => Node(id, config, random.new(id))) }
+}
+
+fn Cluster.collect(edit self, id: NodeId) {
+  for event in @nodes[id].take_events() {
+    match event {
+      :sent(message) => @in_flight.push(message)
+      :elected(election) => @elections.push(election)
+    }
+  }
+}
+
+pub fn Cluster.tick(edit self, id: NodeId) {
+  @nodes[id].tick()
+  @collect(id)
+}
+
+pub fn Cluster.start_election(edit self, id: NodeId) {
+  @nodes[id].start_election()
+  @collect(id)
+}
+
+pub fn Cluster.deliver(edit self, message: Message) {
+  @nodes[message.to].receive(message)
+  @collect(message.to)
+}
+
+// Delivers the messages that `arrives` accepts, and their answers, and loses the others.
+pub fn Cluster.exchange_where(edit self, arrives: fn(Message) -> Bool) {
+  while not @in_flight.is_empty() {
+    message = @in_flight.remove(0)
+    if arrives(message) { @deliver(message) }
+  }
+}
+
+// Lets these nodes talk until they fall silent. The others are cut off.
+pub fn Cluster.exchange(edit self, among: [NodeId]) {
+  @exchange_where(message => among.has(message.from) and among.has(message.to))
+}
+
+pub fn Cluster.elect(edit self, id: NodeId, among: [NodeId]) {
+  @start_election(id)
+  @exchange(among)
+}
+
+pub fn Cluster.leaders(self) -> List<NodeId> {
+  @nodes.filter_map(node => if node.is_leader() { node.id } else { none })
+}

@@ -1,0 +1,173 @@
+// The rules that each node follows. A node uses no clock, network or file. Whoever drives it gives
+// it ticks and messages, and then takes the events that they caused.
+import random
+import ./entries { Position }
+import ./logs { Log, Tail, Term }
+import ./messages { Body, Message, NodeId }
+import ./replica { Replica }
+
+pub type Count = Size where it >= 1
+
+// What all the nodes of a cluster agree on.
+pub data Config { nodes: Count, blocks: Count, look_behind: Size }
+
+pub fn Config.is_majority(self, count: Size) -> Bool { count > @nodes / 2 }
+
+pub type Event = sent(Message) | elected(Election)
+
+// `recovered` counts the entries that only other voters had, and `fillers` the entries that write
+// nothing, both from the leader's first gap on.
+pub data Election { term: Term, voters: List<NodeId>, recovered: Size, fillers: Size }
+
+type Role = follower | candidate(votes: Map<NodeId, Tail>) | leader
+
+pub type Node {
+  pub readonly id: NodeId,
+  config: Config,
+  rng: random.Rng,
+
+  // These are saved, and survive a crash.
+  pub readonly term: Term = 0,
+  voted_for: NodeId? = none,
+  pub readonly log: Log,
+  pub readonly replica: Replica,
+
+  // These are lost in a crash.
+  role: Role = :follower,
+  ticks_to_election: Int = 0,
+  events: List<Event> = [],
+}
+
+const min_election_ticks = 10
+
+pub fn Node.new(id: NodeId, config: Config, take rng: random.Rng) -> Node {
+  require id < config.nodes
+
+  var node = Node { id, config, rng, log: Log(), replica: Replica(config.blocks) }
+  node.put_off_election()
+  node
+}
+
+pub fn Node.is_leader(self) -> Bool { @role is :leader }
+
+// Returns what has happened since the last call, in order.
+pub fn Node.take_events(edit self) -> List<Event> { replace(edit @events, []) }
+
+// Forgets all that a crash loses.
+pub fn Node.crash(edit self) {
+  @role = :follower
+  @events.clear()
+  @put_off_election()
+}
+
+// Call this about once in each round trip of the network.
+pub fn Node.tick(edit self) {
+  if @is_leader() {
+    @send_heartbeat()
+    return
+  }
+
+  @ticks_to_election -= 1
+  if @ticks_to_election <= 0 { @start_election() }
+}
+
+pub fn Node.receive(edit self, message: Message) {
+  if message.term < @term { return }
+  if message.term > @term { @enter_term(message.term) }
+
+  sender = message.from
+  match message.body {
+    :ask_vote(first_gap) => @consider_vote(sender, first_gap)
+    :vote(tail) => @count_vote(sender, tail)
+    :heartbeat => @answer_heartbeat(sender)
+    :join(first_gap) => if @is_leader() { @send(sender, :adopt(first_gap, @log.tail(first_gap))) }
+    :adopt(from, tail) => @adopt(from, tail)
+  }
+}
+
+fn Node.send(edit self, to: NodeId, take body: Body) {
+  @events.push(:sent(Message { from: @id, to, term: @term, body }))
+}
+
+fn Node.broadcast(edit self, body: Body) {
+  for other in 0..@config.nodes {
+    if other != @id { @send(other, body) }
+  }
+}
+
+// Elections
+
+fn Node.enter_term(edit self, term: Term) {
+  @term = term
+  @voted_for = none
+  @role = :follower
+}
+
+// A larger cluster spreads its timeouts further, so that two nodes seldom stand at once.
+fn Node.put_off_election(edit self) {
+  @ticks_to_election = min_election_ticks + @rng.below(min_election_ticks + 2 * @config.nodes)
+}
+
+// Any node may stand, however little its log has, since the merge gives it the rest.
+pub fn Node.start_election(edit self) {
+  @enter_term(@term + 1)
+  @voted_for = @id
+  @role = :candidate(Map())
+  @put_off_election()
+  @broadcast(:ask_vote(@replica.first_gap))
+  @count_vote(@id, @log.tail(@replica.first_gap))
+}
+
+fn Node.consider_vote(edit self, candidate: NodeId, first_gap: Position) {
+  if @voted_for is some(chosen) and chosen != candidate { return }
+  @voted_for = candidate
+  @put_off_election()
+  @send(candidate, :vote(@log.tail(first_gap)))
+}
+
+fn Node.count_vote(edit self, voter: NodeId, take tail: Tail) {
+  if edit @role is :candidate(votes) {
+    votes[voter] = tail
+    if @config.is_majority(votes.size) { @take_office(replace(edit votes, Map())) }
+  }
+}
+
+// A candidate commits nothing, so its first gap is still where the voters' tails start.
+fn Node.take_office(edit self, votes: Map<NodeId, Tail>) {
+  merged = logs.merge(votes.values(), @term)
+  @events.push(:elected(describe_election(@id, votes, merged)))
+  @log.replace_tail(@replica.first_gap, merged)
+  @role = :leader
+  @send_heartbeat()
+}
+
+fn describe_election(leader: NodeId, votes: Map<NodeId, Tail>, merged: Tail) -> Election {
+  own = votes.get(leader) else panic("a candidate votes for itself")
+  var recovered = 0, fillers = 0
+  for offset, held in merged.entries {
+    entry = held else panic("a merge leaves no holes")
+    if entry.write is none { fillers += 1 } else if own.get(offset) != held { recovered += 1 }
+  }
+
+  Election { term: merged.term, voters: votes.keys().sorted(), recovered, fillers }
+}
+
+// Leading
+
+fn Node.send_heartbeat(edit self) { @broadcast(:heartbeat) }
+
+// Following
+
+fn Node.has_leaders_log(self) -> Bool { @log.term == @term }
+
+fn Node.answer_heartbeat(edit self, leader: NodeId) {
+  @role = :follower
+  @put_off_election()
+  if not @has_leaders_log() { @send(leader, :join(@replica.first_gap)) }
+}
+
+// The tail comes in one piece, so a log of this term has all that its leader merged. A second copy
+// is ignored, because it could undo entries that were stored after the first.
+fn Node.adopt(edit self, from: Position, tail: Tail) {
+  if not @has_leaders_log() { @log.replace_tail(from, tail) }
+}
