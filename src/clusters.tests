@@ -1,5 +1,6 @@
 // A cluster whose test decides when each message arrives, if ever.
 import random
+import ./entries { Position, Write, WriteId }
 import ./messages { Message, NodeId }
 import ./nodes { Config, Count, Election, Node }
 import ./samples { disk_blocks }
@@ -8,11 +9,16 @@ pub data Cluster {
   nodes: List<Node>,
   in_flight: List<Message> = [],
   elections: List<Election> = [],
+  acknowledged: List<WriteId> = [],
+  applied: List<List<Position>>,  // What each node has applied, in order.
 }
 
 pub fn Cluster.new(size: Count, look_behind: Size = 2) -> Cluster {
   config = Config { nodes: size, blocks: disk_blocks, look_behind }
-  Cluster { nodes: List.filled_by(size, id => Node(id, config, random.new(id))) }
+  Cluster {
+    nodes: List.filled_by(size, id => Node(id, config, random.new(id))),
+    applied: List.filled_by(size, _ => List<Position>()),
+  }
 }
 
 fn Cluster.collect(edit self, id: NodeId) {
@@ -20,6 +26,9 @@ fn Cluster.collect(edit self, id: NodeId) {
     match event {
       :sent(message) => @in_flight.push(message)
       :elected(election) => @elections.push(election)
+      :committed(_, _) => {}
+      :applied(position) => @applied[id].push(position)
+      :acknowledged(write_id) => @acknowledged.push(write_id)
     }
   }
 }
@@ -31,6 +40,11 @@ pub fn Cluster.tick(edit self, id: NodeId) {
 
 pub fn Cluster.start_election(edit self, id: NodeId) {
   @nodes[id].start_election()
+  @collect(id)
+}
+
+pub fn Cluster.submit(edit self, id: NodeId, write: Write) {
+  @nodes[id].submit(write)
   @collect(id)
 }
 
@@ -55,6 +69,20 @@ pub fn Cluster.exchange(edit self, among: [NodeId]) {
 pub fn Cluster.elect(edit self, id: NodeId, among: [NodeId]) {
   @start_election(id)
   @exchange(among)
+}
+
+// Submits a write, and lets these nodes talk.
+pub fn Cluster.write(edit self, leader: NodeId, write: Write, among: [NodeId]) {
+  @submit(leader, write)
+  @exchange(among)
+}
+
+// It takes three heartbeats: one to join, one to ask for what's missing, and one to commit it.
+pub fn Cluster.catch_up(edit self, leader: NodeId, among: [NodeId]) {
+  for _ in 0..3 {
+    @tick(leader)
+    @exchange(among)
+  }
 }
 
 pub fn Cluster.leaders(self) -> List<NodeId> {
