@@ -1,0 +1,65 @@
+// Each test plays nodes that break one rule, to show that the referee would notice.
+import ./entries { filler }
+import ./samples { disk_blocks, write_at }
+
+// Writes 0 and 2 share a block.
+const starts = [0, 1, 0, 3]
+
+fn new_referee() -> Referee {
+  var referee = Referee(Config { nodes: 3, blocks: disk_blocks, look_behind: 2 })
+  for id, start in starts { referee.note_submitted(write_at(id, start)) }
+  referee
+}
+
+fn commit_of(position: Position, write: Write) -> Event {
+  :committed(position, Frozen.of(Entry { write, summary: [] }))
+}
+
+fn Referee.apply(edit self, node: NodeId, order: [Position]) {
+  for position in order {
+    @observe(node, commit_of(position, write_at(position, starts[position])))
+    @observe(node, :applied(position))
+  }
+}
+
+fn election_of(term: Term, voters: List<NodeId>) -> Event {
+  :elected(Election { term, voters, recovered: 0, fillers: 0 })
+}
+
+test "a term has one leader, who merged a majority" {
+  var referee = new_referee()
+  referee.observe(0, election_of(1, [0, 1]))
+  expect referee.observe(2, election_of(1, [1, 2])) fails :two_leaders(1)
+  expect referee.observe(2, election_of(2, [2, 2])) fails :minority_merged(2)
+}
+
+test "what's committed is what was submitted, once, and the same everywhere" {
+  var referee = new_referee()
+  referee.observe(0, commit_of(0, write_at(0, 0)))
+  expect referee.observe(1, :committed(0, Frozen.of(filler()))) fails :entries_differ(0)
+  expect referee.observe(0, commit_of(1, write_at(0, 0))) fails :committed_twice(0)
+  expect referee.observe(0, commit_of(1, write_at(1, 5))) fails :never_submitted(1)
+  expect referee.observe(0, :acknowledged(3)) fails :acknowledged_early(3)
+}
+
+test "a write is applied once, after its commit, and only overtakes where that's safe" {
+  var referee = new_referee()
+  expect referee.observe(0, :applied(0)) fails :applied_uncommitted(0, 0)
+  expect referee.apply(0, [1, 1]) fails :applied_twice(0, 1)
+  expect referee.apply(1, [3]) fails :beyond_summary(1, 3)
+  expect referee.apply(2, [2, 0]) fails :out_of_order(2, 0)
+}
+
+test "one wrong byte on one disk is noticed" {
+  var referee = new_referee()
+  for node in 0..3 {
+    expect referee.all_caught_up() == (node == 0)
+    referee.apply(node, [0])
+  }
+
+  disk = copy write_at(0, 0).blocks[0][..] + List.filled((disk_blocks - 1) * block_bytes, u8(0))
+  var disks = List.filled(3, disk)
+  referee.check_disks(disks)
+  disks[2][each(0, 15, 95)] ^= 1
+  expect referee.check_disks(disks) fails :disk_differs(2)
+}
