@@ -1,12 +1,14 @@
-// A cluster whose test decides when each message arrives, if ever.
+// A cluster whose test decides when each message arrives, if ever. The referee watches it all.
 import random
 import ./entries { Position, Write, WriteId }
 import ./messages { Message, NodeId }
 import ./nodes { Config, Count, Election, Node }
+import ./referee { Referee }
 import ./samples { disk_blocks }
 
 pub data Cluster {
   nodes: List<Node>,
+  referee: Referee,
   in_flight: List<Message> = [],
   elections: List<Election> = [],
   acknowledged: List<WriteId> = [],
@@ -17,12 +19,14 @@ pub fn Cluster.new(size: Count, look_behind: Size = 2) -> Cluster {
   config = Config { nodes: size, blocks: disk_blocks, look_behind }
   Cluster {
     nodes: List.filled_by(size, id => Node(id, config, random.new(id))),
+    referee: Referee(config),
     applied: List.filled_by(size, _ => List<Position>()),
   }
 }
 
 fn Cluster.collect(edit self, id: NodeId) {
   for event in @nodes[id].take_events() {
+    @referee.observe(id, event)
     match event {
       :sent(message) => @in_flight.push(message)
       :elected(election) => @elections.push(election)
@@ -44,6 +48,7 @@ pub fn Cluster.start_election(edit self, id: NodeId) {
 }
 
 pub fn Cluster.submit(edit self, id: NodeId, write: Write) {
+  @referee.note_submitted(write)
   @nodes[id].submit(write)
   @collect(id)
 }
@@ -83,6 +88,16 @@ pub fn Cluster.catch_up(edit self, leader: NodeId, among: [NodeId]) {
     @tick(leader)
     @exchange(among)
   }
+}
+
+// Mends the network, and checks that all the nodes then catch up and have the right disk.
+pub fn Cluster.finish(edit self) {
+  everyone = @nodes.map(node => node.id)
+  latest = @nodes.find_max_by(node => node.term) else panic("a cluster has nodes")
+  @elect(latest, among: everyone)
+  @catch_up(latest, among: everyone)
+  expect @referee.all_caught_up()
+  @referee.check_disks(@nodes.map(node => node.replica.bytes()))
 }
 
 pub fn Cluster.leaders(self) -> List<NodeId> {

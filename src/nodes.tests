@@ -1,5 +1,6 @@
+import random
 import ./clusters { Cluster }
-import ./samples { write_at }
+import ./samples { LookBehind, write_at }
 
 test "a node leads once a majority has voted, and not before" {
   (size, needed) = each((1, 1), (2, 2), (3, 2), (4, 3), (5, 3))
@@ -89,4 +90,90 @@ test "only a leader takes writes, and only those that fit the disk" {
   expect cluster.submit(0, write_at(0, 5, length: 2)) fails :outside_disk
   cluster.start_election(0)
   expect cluster.submit(0, write_at(0, 0)) fails :not_leader
+}
+
+test "a new leader recovers committed writes that no one log has all of" {
+  var cluster = led_by_node_0(3)
+  cluster.write(0, write_at(0, 0), among: [0, 1])
+  cluster.write(0, write_at(1, 1), among: [0])
+  cluster.write(0, write_at(2, 0), among: [0, 2])
+  cluster.elect(1, among: [1, 2])
+  expect cluster.elections[1] == Election { term: 2, voters: [1, 2], recovered: 1, fillers: 1 }
+
+  cluster.finish()
+  expect cluster.referee.log.map(entry => entry?.write?.id) == [some(0), none, some(2)]
+}
+
+test "a deposed leader's write doesn't come back beneath one that overtook its position" {
+  var cluster = led_by_node_0(3)
+  cluster.write(0, write_at(0, 0), among: [0])
+  cluster.elect(1, among: [1, 2])
+  cluster.write(1, write_at(1, 3), among: [1])
+  cluster.write(1, write_at(2, 0), among: [1, 2])
+  expect cluster.applied[2] == [1]
+
+  // Write 0 is the only entry that these two have at position 0, and it overlaps write 2.
+  cluster.elect(2, among: [0, 2])
+  cluster.finish()
+  expect cluster.referee.log.map(entry => entry?.write?.id) == [none, some(2)]
+}
+
+test "nothing overtakes a filler that isn't committed, since the write may yet return" {
+  var cluster = led_by_node_0(5)
+  cluster.write(0, write_at(0, 0), among: [0])
+  cluster.write(0, write_at(1, 0), among: [0, 1, 2])
+
+  // Node 1 puts a filler at position 0, but nobody else adopts its log.
+  cluster.start_election(1)
+  cluster.exchange_where(message => { message.to != 0 and message.body is :ask_vote(_) | :vote(_) })
+
+  expect cluster.elections[1].fillers == 1
+  expect cluster.applied[1] == []
+
+  cluster.elect(2, among: [0, 2, 3])
+  cluster.finish()
+  expect cluster.referee.log.map(entry => entry?.write?.id) == [some(0), some(1)]
+}
+
+type ClusterSize = Int where 1 <= it <= 5
+
+// Takes one random step. A message may arrive many terms late, twice or never.
+fn disturb(edit cluster: Cluster, edit rng: random.Rng, edit writes: List<Write>) {
+  node = rng.below(cluster.nodes.size)
+  match rng.below(100) {
+    0..=2 => cluster.start_election(node)
+    3..=4 => cluster.nodes[node].crash()
+    5..=14 => cluster.tick(node)
+    15..=29 => if rng.choice(cluster.leaders()) is some(leader) {
+      writes.push(write_at(writes.size, rng.below(5), 1 + rng.below(2)))
+      cluster.submit(leader, writes[writes.size - 1])
+    }
+    30..=32 => if rng.choice(cluster.leaders()) is some(leader)
+        and rng.choice(writes) is some(write) {
+      cluster.submit(leader, write)
+    }
+    33..=39 => deliver_one(edit cluster, edit rng, among_newest: Int.max_value())
+    else => for _ in 1..cluster.nodes.size { deliver_one(edit cluster, edit rng, among_newest: 6) }
+  }
+}
+
+fn deliver_one(edit cluster: Cluster, edit rng: random.Rng, among_newest: Int) {
+  if cluster.in_flight.is_empty() { return }
+  at = cluster.in_flight.size - 1 - rng.below(min(among_newest, cluster.in_flight.size))
+  message = cluster.in_flight.remove(at)
+  if rng.chance(0.2) { cluster.in_flight.insert(0, message) }
+  if rng.chance(0.75) { cluster.deliver(message) }
+}
+
+test "no rule breaks, whatever the network does and whoever crashes or stands for election" (
+  seed: u64,
+  size: ClusterSize,
+  look_behind: LookBehind,
+) {
+  for round in 0..5 {
+    var cluster = Cluster(size, look_behind), rng = random.stream(seed, round)
+    var writes = List<Write>()
+    for _ in 0..400 { disturb(edit cluster, edit rng, edit writes) }
+    cluster.finish()
+  }
 }

@@ -17,6 +17,8 @@ pub fn Replica.new(blocks: Size) -> Replica {
   Replica { disk: List.filled(blocks, [u8(0); block_bytes]) }
 }
 
+pub fn Replica.bytes(self) -> List<u8> { @disk.flat_map(block => copy block[..]) }
+
 pub fn Replica.is_committed(self, position: Position) -> Bool {
   position < @slots.size and @slots[position] is not :gap
 }
