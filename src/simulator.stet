@@ -1,0 +1,165 @@
+// Runs a cluster and its clients on the simulated network, with the referee watching, until every
+// write is acknowledged and every node has caught up. A run depends only on its plan.
+import random
+import ./clients { Clients }
+import ./entries { Write, WriteId }
+import ./messages { Message, NodeId }
+import ./network { Faults, Millis, Network, Traffic, max_delay_ms }
+import ./nodes { Config, Count, Election, Node }
+import ./referee { Referee }
+
+const tick_ms = 2 * max_delay_ms
+const retry_ms = 3 * tick_ms
+
+// A network can be so bad that nothing gets done. After this long with no progress, it's mended.
+pub const patience_ms = 10_000
+
+pub data Plan { seed: u64, config: Config, writes: Size, clients: Count, faults: Faults }
+
+// Something that's worth telling the user about.
+pub type Note = elected(NodeId, Election) | network_mended
+
+pub data Outcome { duration: Millis, elections: Size, traffic: Traffic, disks: List<List<u8>> }
+
+// The cluster made no progress, though the network was sound.
+pub type Stuck {}
+
+type Arrival =
+  | message(Message)
+  | request(NodeId, Write)
+  | answer(NodeId, WriteId)
+  | tick(NodeId)
+  | retry(WriteId)
+
+type Simulation {
+  nodes: List<Node>,
+  network: Network<Arrival>,
+  clients: Clients,
+  referee: Referee,
+  last_to_answer: NodeId? = none,  // The clients take this node for the leader.
+  last_progress: Millis = 0,
+  elections: Size = 0,
+  notes: List<Note> = [],
+}
+
+// Passes each note to `tell` as it happens. Fails if a rule is broken, or the cluster is stuck.
+pub fn run<E>(plan: Plan, tell: fn(Millis, Note) fails E) -> Outcome {
+  var simulation = Simulation(plan)
+  simulation.start()
+  while not simulation.is_over() {
+    simulation.step()
+    for note in replace(edit simulation.notes, []) { tell(simulation.network.now, note) }
+  }
+
+  simulation.finish()
+}
+
+// Each part has a generator of its own, so that a seed gives the same writes whatever the faults.
+fn Simulation.new(plan: Plan) -> Simulation {
+  config = plan.config
+  Simulation {
+    nodes: List.filled_by(config.nodes, id => Node(id, config, random.stream(plan.seed, 3 + id))),
+    network: network.new<Arrival>(plan.faults, random.stream(plan.seed, 0)),
+    clients: Clients(plan.writes, plan.clients, config.blocks, random.stream(plan.seed, 1)),
+    referee: Referee(config),
+  }
+}
+
+fn Simulation.start(edit self) {
+  for id in 0..@nodes.size { @network.schedule(id * tick_ms / @nodes.size, :tick(id)) }
+  @make_writes()
+}
+
+fn Simulation.is_over(self) -> Bool { @clients.are_done() and @referee.all_caught_up() }
+
+fn Simulation.finish(self) -> Outcome {
+  disks = @nodes.map(node => node.replica.bytes())
+  @referee.check_disks(disks)
+  Outcome { duration: @network.now, elections: @elections, traffic: @network.traffic, disks }
+}
+
+fn Simulation.step(edit self) {
+  arrival = @network.next() else panic("a tick is always on its way")
+  match arrival {
+    :message(message) => @deliver(message)
+    :request(id, write) => @submit(id, write)
+    :answer(id, write_id) => @hear_answer(id, write_id)
+    :tick(id) => @tick(id)
+    :retry(write_id) => if @clients.unanswered_write(write_id) is some(write) { @ask(none, write) }
+  }
+
+  if @network.now - @last_progress > patience_ms { @mend_network() }
+}
+
+fn Simulation.mend_network(edit self) {
+  if @network.faults == Faults {} { fail Stuck {} }
+  @network.mend()
+  @notes.push(:network_mended)
+  @last_progress = @network.now
+}
+
+// Clients
+
+fn Simulation.make_writes(edit self) {
+  while @clients.next_write() is some(write) {
+    @referee.note_submitted(write)
+    @ask(@last_to_answer, write)
+  }
+}
+
+// Sends a write to the leader, or to every node if the client doesn't know which that is.
+fn Simulation.ask(edit self, leader: NodeId?, write: Write) {
+  if leader is some(id) {
+    @network.send(:request(id, write))
+  } else {
+    for id in 0..@nodes.size { @network.send(:request(id, write)) }
+  }
+
+  @network.schedule(retry_ms, :retry(write.id))
+}
+
+fn Simulation.hear_answer(edit self, id: NodeId, write_id: WriteId) {
+  if not @clients.acknowledge(write_id) { return }
+  @last_to_answer = id
+  @last_progress = @network.now
+  @make_writes()
+}
+
+// Nodes
+
+fn Simulation.deliver(edit self, message: Message) {
+  @nodes[message.to].receive(message)
+  @handle_events(message.to)
+}
+
+fn Simulation.submit(edit self, id: NodeId, write: Write) {
+  @nodes[id].submit(write) catch refusal {
+    match refusal {
+      :not_leader => return
+      :outside_disk => panic("the clients only write inside the disk")
+    }
+  }
+
+  @handle_events(id)
+}
+
+fn Simulation.tick(edit self, id: NodeId) {
+  @network.schedule(tick_ms, :tick(id))
+  @nodes[id].tick()
+  @handle_events(id)
+}
+
+fn Simulation.handle_events(edit self, id: NodeId) {
+  for event in @nodes[id].take_events() {
+    @referee.observe(id, event)
+    match event {
+      :sent(message) => @network.send(:message(message))
+      :acknowledged(write_id) => @network.send(:answer(id, write_id))
+      :elected(election) => {
+        @elections += 1
+        @notes.push(:elected(id, election))
+      }
+      :committed(_, _) | :applied(_) => {}
+    }
+  }
+}
