@@ -10,14 +10,27 @@ import ./referee { Referee }
 
 const tick_ms = 2 * max_delay_ms
 const retry_ms = 3 * tick_ms
+const min_downtime_ms = 20
+const max_downtime_ms = 400
 
 // A network can be so bad that nothing gets done. After this long with no progress, it's mended.
 pub const patience_ms = 10_000
 
-pub data Plan { seed: u64, config: Config, writes: Size, clients: Count, faults: Faults }
+pub data Plan {
+  seed: u64,
+  config: Config,
+  writes: Size,
+  clients: Count,
+  crashes: Size,
+  faults: Faults,
+}
 
 // Something that's worth telling the user about.
-pub type Note = elected(NodeId, Election) | network_mended
+pub type Note =
+  | elected(NodeId, Election)
+  | crashed(NodeId, was_leader: Bool)
+  | restarted(NodeId)
+  | network_mended
 
 pub data Outcome { duration: Millis, elections: Size, traffic: Traffic, disks: List<List<u8>> }
 
@@ -30,12 +43,16 @@ type Arrival =
   | answer(NodeId, WriteId)
   | tick(NodeId)
   | retry(WriteId)
+  | restart(NodeId)
 
 type Simulation {
   nodes: List<Node>,
   network: Network<Arrival>,
   clients: Clients,
   referee: Referee,
+  rng: random.Rng,
+  crash_points: List<Size>,  // Each crash is due after this many acknowledgments. The last is next.
+  down: Set<NodeId> = Set(),
   last_to_answer: NodeId? = none,  // The clients take this node for the leader.
   last_progress: Millis = 0,
   elections: Size = 0,
@@ -57,11 +74,16 @@ pub fn run<E>(plan: Plan, tell: fn(Millis, Note) fails E) -> Outcome {
 // Each part has a generator of its own, so that a seed gives the same writes whatever the faults.
 fn Simulation.new(plan: Plan) -> Simulation {
   config = plan.config
+  var rng = random.stream(plan.seed, 2)
+  crash_points =
+    List.filled_by(plan.crashes, _ => Size(rng.between(0, plan.writes))).sorted().reversed()
   Simulation {
     nodes: List.filled_by(config.nodes, id => Node(id, config, random.stream(plan.seed, 3 + id))),
     network: network.new<Arrival>(plan.faults, random.stream(plan.seed, 0)),
     clients: Clients(plan.writes, plan.clients, config.blocks, random.stream(plan.seed, 1)),
     referee: Referee(config),
+    rng,
+    crash_points,
   }
 }
 
@@ -70,7 +92,9 @@ fn Simulation.start(edit self) {
   @make_writes()
 }
 
-fn Simulation.is_over(self) -> Bool { @clients.are_done() and @referee.all_caught_up() }
+fn Simulation.is_over(self) -> Bool {
+  @clients.are_done() and @crash_points.is_empty() and @down.is_empty() and @referee.all_caught_up()
+}
 
 fn Simulation.finish(self) -> Outcome {
   disks = @nodes.map(node => node.replica.bytes())
@@ -86,6 +110,7 @@ fn Simulation.step(edit self) {
     :answer(id, write_id) => @hear_answer(id, write_id)
     :tick(id) => @tick(id)
     :retry(write_id) => if @clients.unanswered_write(write_id) is some(write) { @ask(none, write) }
+    :restart(id) => @restart(id)
   }
 
   if @network.now - @last_progress > patience_ms { @mend_network() }
@@ -128,11 +153,13 @@ fn Simulation.hear_answer(edit self, id: NodeId, write_id: WriteId) {
 // Nodes
 
 fn Simulation.deliver(edit self, message: Message) {
+  if @down.has(message.to) { return }
   @nodes[message.to].receive(message)
   @handle_events(message.to)
 }
 
 fn Simulation.submit(edit self, id: NodeId, write: Write) {
+  if @down.has(id) { return }
   @nodes[id].submit(write) catch refusal {
     match refusal {
       :not_leader => return
@@ -145,8 +172,13 @@ fn Simulation.submit(edit self, id: NodeId, write: Write) {
 
 fn Simulation.tick(edit self, id: NodeId) {
   @network.schedule(tick_ms, :tick(id))
-  @nodes[id].tick()
-  @handle_events(id)
+  if @down.has(id) { return }
+  if @is_unlucky(id) {
+    @crash(id)
+  } else {
+    @nodes[id].tick()
+    @handle_events(id)
+  }
 }
 
 fn Simulation.handle_events(edit self, id: NodeId) {
@@ -162,4 +194,28 @@ fn Simulation.handle_events(edit self, id: NodeId) {
       :committed(_, _) | :applied(_) => {}
     }
   }
+}
+
+// Crashes
+
+// When a crash is due, the leader is about as likely to get it as all the others together. Any
+// number of nodes may be down at once.
+fn Simulation.is_unlucky(edit self, id: NodeId) -> Bool {
+  due = @crash_points.last() else return false
+  if @clients.acknowledged() < due { return false }
+  @rng.below(if @nodes[id].is_leader() { 2 } else { 2 * @nodes.size }) == 0
+}
+
+fn Simulation.crash(edit self, id: NodeId) {
+  @crash_points.pop()
+  @notes.push(:crashed(id, was_leader: @nodes[id].is_leader()))
+  @nodes[id].crash()
+  @down.add(id)
+  @network.schedule(@rng.between(min_downtime_ms, max_downtime_ms), :restart(id))
+}
+
+fn Simulation.restart(edit self, id: NodeId) {
+  @down.swap_remove(id)
+  @notes.push(:restarted(id))
+  @last_progress = @network.now
 }

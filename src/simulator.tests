@@ -5,6 +5,7 @@ const usual = Plan {
   config: Config { nodes: 3, blocks: 16, look_behind: 4 },
   writes: 60,
   clients: 8,
+  crashes: 3,
   faults: Faults { lost: 10, late: 5, repeated: 5 },
 }
 
@@ -19,6 +20,7 @@ fn outcome_of(plan: Plan) -> Outcome {
 }
 
 type Few = Int where 1 <= it <= 7
+type Crashes = Int where 0 <= it <= 12
 type Writes = Int where 0 <= it <= 40
 
 // The referee fails the run if a rule is broken.
@@ -29,10 +31,11 @@ test "every run ends with all its disks right" (
   look_behind: LookBehind,
   writes: Writes,
   at_once: Few,
+  crashes: Crashes,
   faults: Faults,
 ) {
   config = Config { nodes: size, blocks, look_behind }
-  outcome = outcome_of(Plan { seed, config, writes, clients: at_once, faults })
+  outcome = outcome_of(Plan { seed, config, writes, clients: at_once, crashes, faults })
   expect outcome.disks.size == size
   expect outcome.disks[0].any(byte => byte != 0) == (writes > 0)
 }
@@ -42,12 +45,28 @@ test "a seed repeats its run, and another seed doesn't" {
   expect outcome_of(usual).disks != outcome_of(Plan { ..usual, seed: 2 }).disks
 }
 
-test "with one client, the faults make no difference to the disks" (seed: u64) {
+test "with one client, faults and crashes make no difference to the disks" (seed: u64) {
   plan = Plan { ..usual, seed, clients: 1, writes: 20 }
-  expect outcome_of(plan).disks == outcome_of(Plan { ..plan, faults: Faults {} }).disks
+  expect outcome_of(plan).disks == outcome_of(Plan { ..plan, crashes: 0, faults: Faults {} }).disks
 }
 
 test "the network is mended only if nothing gets through" {
   expect not notes_of(usual).has(:network_mended)
   expect notes_of(Plan { ..usual, faults: Faults { lost: 100 } })[0] == :network_mended
+}
+
+test "every crash happens, and every node comes back" (
+  seed: u64,
+  crashes: Crashes,
+  writes: Writes,
+) {
+  notes = notes_of(Plan { ..usual, seed, crashes, writes })
+  expect notes.count(note => note is :crashed(_, _)) == crashes
+  expect notes.count(note => note is :restarted(_)) == crashes
+}
+
+test "a long run has merges that recover entries, and merges that fill holes" {
+  notes = notes_of(Plan { ..usual, writes: 2000, crashes: 60, faults: Faults { lost: 25 } })
+  expect notes.any(note => note is :elected(_, election) and election.recovered > 0)
+  expect notes.any(note => note is :elected(_, election) and election.fillers > 0)
 }
