@@ -100,6 +100,17 @@ fn Referee.check_apply(edit self, node: NodeId, position: Position) {
   }
 }
 
+// Returns the positions before this one that the node hasn't applied.
+pub fn Referee.unapplied_before(self, node: NodeId, position: Position) -> List<Position> {
+  view = @views[node]
+  var unapplied = List<Position>()
+  for earlier in view.applied_prefix..position {
+    if view.at(earlier) is not :applied { unapplied.push(earlier) }
+  }
+
+  unapplied
+}
+
 // Returns whether every node has applied every committed entry.
 pub fn Referee.all_caught_up(self) -> Bool { @views.all(view => view.applied_prefix == @log.size) }
 

@@ -2,10 +2,11 @@
 // write is acknowledged and every node has caught up. A run depends only on its plan.
 import random
 import ./clients { Clients }
-import ./entries { Write, WriteId }
+import ./entries { Position, Write, WriteId }
 import ./messages { Message, NodeId }
 import ./network { Faults, Millis, Network, Traffic, max_delay_ms }
 import ./nodes { Config, Count, Election, Node }
+import ./overtakes { Overtake, Tally }
 import ./referee { Referee }
 
 const tick_ms = 2 * max_delay_ms
@@ -30,9 +31,17 @@ pub type Note =
   | elected(NodeId, Election)
   | crashed(NodeId, was_leader: Bool)
   | restarted(NodeId)
+  | overtook(Overtake)
   | network_mended
 
-pub data Outcome { duration: Millis, elections: Size, traffic: Traffic, disks: List<List<u8>> }
+pub data Outcome {
+  duration: Millis,
+  elections: Size,
+  traffic: Traffic,
+  overtakes: Size,
+  time_saved: Millis,  // How much longer all of those would have waited, in log order.
+  disks: List<List<u8>>,
+}
 
 // The cluster made no progress, though the network was sound.
 pub type Stuck {}
@@ -56,6 +65,7 @@ type Simulation {
   last_to_answer: NodeId? = none,  // The clients take this node for the leader.
   last_progress: Millis = 0,
   elections: Size = 0,
+  tally: Tally,
   notes: List<Note> = [],
 }
 
@@ -84,6 +94,7 @@ fn Simulation.new(plan: Plan) -> Simulation {
     referee: Referee(config),
     rng,
     crash_points,
+    tally: Tally(config.nodes),
   }
 }
 
@@ -99,7 +110,14 @@ fn Simulation.is_over(self) -> Bool {
 fn Simulation.finish(self) -> Outcome {
   disks = @nodes.map(node => node.replica.bytes())
   @referee.check_disks(disks)
-  Outcome { duration: @network.now, elections: @elections, traffic: @network.traffic, disks }
+  Outcome {
+    duration: @network.now,
+    elections: @elections,
+    traffic: @network.traffic,
+    overtakes: @tally.count,
+    time_saved: @tally.time_saved,
+    disks,
+  }
 }
 
 fn Simulation.step(edit self) {
@@ -191,9 +209,21 @@ fn Simulation.handle_events(edit self, id: NodeId) {
         @elections += 1
         @notes.push(:elected(id, election))
       }
-      :committed(_, _) | :applied(_) => {}
+      :committed(_, _) => {}
+      :applied(position) => @note_applied(id, position)
     }
   }
+}
+
+fn Simulation.note_applied(edit self, id: NodeId, position: Position) {
+  @tally.note_first_gap(id, @nodes[id].replica.first_gap, @network.now)
+  write = @referee.log[position]?.write else return
+  passed = @referee.unapplied_before(id, position)
+  if passed.is_empty() { return }
+
+  overtake = Overtake { node: id, position, write_id: write.id, range: write.range(), passed }
+  @tally.note(overtake, @network.now)
+  @notes.push(:overtook(overtake))
 }
 
 // Crashes

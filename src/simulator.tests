@@ -70,3 +70,19 @@ test "a long run has merges that recover entries, and merges that fill holes" {
   expect notes.any(note => note is :elected(_, election) and election.recovered > 0)
   expect notes.any(note => note is :elected(_, election) and election.fillers > 0)
 }
+
+test "writes overtake, but never further than their summaries reach" (
+  seed: u64,
+  look_behind: LookBehind,
+) {
+  plan = Plan { ..usual, seed, config: Config { ..usual.config, look_behind } }
+  seen = notes_of(plan).filter_map(note => if note is :overtook(found) { found } else { none })
+  expect seen.is_empty() == (look_behind == 0)
+  expect seen.all(overtake => overtake.position - overtake.passed[0] <= look_behind)
+  expect outcome_of(plan).overtakes == seen.size
+}
+
+test "nothing overtakes on a disk of one block, where all writes overlap" (seed: u64) {
+  expect outcome_of(Plan { ..usual, seed, config: Config { ..usual.config, blocks: 1 } }).overtakes
+    == 0
+}
