@@ -6,7 +6,7 @@ import ./logs { Log, Tail, Term }
 import ./messages { Body, Message, NodeId, Positions }
 import ./replica { Replica }
 
-pub type Count = Size where it >= 1
+pub type Count = Int where 1 <= it <= 1 << 56  // Any Size but 0.
 
 // What all the nodes of a cluster agree on.
 pub data Config { nodes: Count, blocks: Count, look_behind: Size }

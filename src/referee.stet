@@ -111,6 +111,11 @@ pub fn Referee.unapplied_before(self, node: NodeId, position: Position) -> List<
   unapplied
 }
 
+pub fn Referee.last_write_to(self, node: NodeId, block: Int) -> WriteId? {
+  position = try @views[node].last_writer.get(block)
+  @log[position]?.write?.id
+}
+
 // Returns whether every node has applied every committed entry.
 pub fn Referee.all_caught_up(self) -> Bool { @views.all(view => view.applied_prefix == @log.size) }
 

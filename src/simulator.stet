@@ -41,6 +41,7 @@ pub data Outcome {
   overtakes: Size,
   time_saved: Millis,  // How much longer all of those would have waited, in log order.
   disks: List<List<u8>>,
+  last_writes: List<WriteId?>,  // by block
 }
 
 // The cluster made no progress, though the network was sound.
@@ -117,6 +118,10 @@ fn Simulation.finish(self) -> Outcome {
     overtakes: @tally.count,
     time_saved: @tally.time_saved,
     disks,
+    last_writes: List.filled_by(
+      @nodes[0].replica.disk.size,
+      block => @referee.last_write_to(0, block),
+    ),
   }
 }
 

@@ -1,0 +1,95 @@
+// Puts a run into words.
+import codec
+import ./entries { BlockRange, block_bytes }
+import ./network { Millis }
+import ./overtakes { Overtake }
+import ./referee { Violation }
+import ./simulator { Note, Outcome, Plan, patience_ms }
+
+pub fn heading(plan: Plan) -> Text {
+  config = plan.config
+  nodes = config.nodes.with_noun("node", "nodes")
+  blocks = config.blocks.with_noun("block", "blocks")
+  reach = config.look_behind.with_noun("entry", "entries")
+  "Seed {plan.seed}: {nodes}, {blocks} of {block_bytes} bytes, summaries of {reach}.\n"
+}
+
+pub fn timeline_row(time: Millis, note: Note) -> Text {
+  "{"{time}".pad_start(6)} ms  {describe_note(note)}\n"
+}
+
+fn describe_note(note: Note) -> Text {
+  match note {
+    :elected(node, election) => {
+      merged = "merging the logs of {numbered("node", "nodes", election.voters)}"
+      found = "{election.recovered} recovered, {election.fillers} left empty"
+      "node {node} leads term {election.term}, after {merged} ({found})"
+    }
+    :crashed(node, was_leader) => "node {node}{if was_leader { ", a leader," } else { "" }} crashes"
+    :restarted(node) => "node {node} restarts"
+    :overtook(overtake) => describe_overtake(overtake)
+    :network_mended => "no progress for {patience_ms / 1000} s, so the network's faults stop"
+  }
+}
+
+fn describe_overtake(overtake: Overtake) -> Text {
+  write = "write {overtake.write_id}, {describe_range(overtake.range)}"
+  passed = numbered("entry", "entries", overtake.passed)
+  "node {overtake.node} applies entry {overtake.position} ({write}) ahead of {passed}"
+}
+
+fn describe_range(range: BlockRange) -> Text {
+  last = range.end - 1
+  if last == range.start { "block {last}" } else { "blocks {range.start}-{last}" }
+}
+
+fn numbered(one: Str, many: Str, numbers: [Size]) -> Text {
+  "{if numbers.size == 1 { one } else { many }} {numbers.map(number => "{number}").join(", ")}"
+}
+
+pub fn totals(plan: Plan, outcome: Outcome) -> Text {
+  traffic = outcome.traffic
+  faults = "{traffic.lost} lost, {traffic.late} late, {traffic.repeated} repeated"
+  """
+    Writes:    {plan.writes} committed, and on every disk after {outcome.duration} ms
+    Leaders:   {outcome.elections} elected
+    Crashes:   {plan.crashes}
+    Messages:  {traffic.sent} sent, {faults}
+    Overtakes: {describe_overtakes(plan, outcome)}
+
+    """
+}
+
+fn describe_overtakes(plan: Plan, outcome: Outcome) -> Text {
+  if outcome.overtakes == 0 { return "none" }
+  mean = (F64(outcome.time_saved) / F64(outcome.overtakes)).to_fixed(1)
+  applied = plan.writes * plan.config.nodes
+  "{outcome.overtakes} of the {applied} writes to a disk, each {mean} ms sooner on average"
+}
+
+// Every disk is the same, or the run would have failed, so one stands for all.
+pub fn final_disk(outcome: Outcome) -> Text {
+  var text = "Every disk matches the committed writes applied in order, byte for byte:\n"
+  for number, block in outcome.disks[0].chunks(block_bytes).list() {
+    source = if outcome.last_writes[number] is some(id) { "write {id}" } else { "never written" }
+    text.add("{"{number}".pad_start(6)}  {codec.hex(block)}  {source}\n")
+  }
+
+  text
+}
+
+pub fn describe_violation(violation: Violation) -> Text {
+  match violation {
+    :two_leaders(term) => "term {term} had two leaders"
+    :minority_merged(term) => "the leader of term {term} didn't merge the logs of a majority"
+    :entries_differ(position) => "two different entries were committed as entry {position}"
+    :never_submitted(id) => "write {id} was committed, but no client sent it"
+    :committed_twice(id) => "write {id} was committed twice"
+    :acknowledged_early(id) => "write {id} was acknowledged before it was committed"
+    :applied_uncommitted(node, at) => "node {node} applied entry {at} before it was committed"
+    :applied_twice(node, at) => "node {node} applied entry {at} twice"
+    :beyond_summary(node, at) => "node {node} applied entry {at} past a gap beyond its summary"
+    :out_of_order(node, at) => "node {node} applied entry {at} after a later one that overlaps it"
+    :disk_differs(node) => "node {node}'s disk isn't the committed writes applied in order"
+  }
+}
