@@ -14,6 +14,11 @@ pub const no_blocks = BlockRange { start: 0, end: 0 }
 pub fn BlockRange.has(self, block: Int) -> Bool { @start <= block < @end }
 
 pub fn BlockRange.overlaps(self, other: BlockRange) -> Bool {
+  claim result == any block: Int { @has(block) and other.has(block) }
+
+  spec first = max(@start, other.start)
+  prove if first < min(@end, other.end) { @has(first) and other.has(first) }
+
   max(@start, other.start) < min(@end, other.end)
 }
 

@@ -1,5 +1,7 @@
 // One node's copy of the disk. It's given committed entries in any order, and applies each as soon
 // as no earlier entry could affect it.
+part proofs/replica
+
 import ./entries { Block, Entry, Position, block_bytes }
 
 // An entry that has arrived but isn't known to be committed is still a gap, because a later leader
@@ -12,8 +14,20 @@ pub type Replica {
   slots: List<Slot> = [],
   longest_summary: Size = 0,
 }
+  claim @first_gap <= @slots.size and every at in 0..@first_gap { @slots[at] is :applied(_) }
+  claim if @first_gap < @slots.size { @slots[@first_gap] is :gap }
+  claim every slot in @slots { fits(slot, @disk.size, @longest_summary) }
+
+  // No entry is applied while it has to wait, and none waits when it doesn't have to.
+  claim overtakes_safely(@slots)
+  claim every at in 0..@slots.size { waits_for_a_reason(@slots, at) }
+
+  // The disk is always what the applied writes would give in log order.
+  claim every block in 0..@disk.size { @disk[block] == replayed(@slots, block) }
 
 pub fn Replica.new(blocks: Size) -> Replica {
+  claim result.disk.size == blocks and result.slots.is_empty()
+
   Replica { disk: List.filled(blocks, [u8(0); block_bytes]) }
 }
 
@@ -23,23 +37,70 @@ pub fn Replica.is_committed(self, position: Position) -> Bool {
   position < @slots.size and @slots[position] is not :gap
 }
 
+// Returns whether the entry writes just what the entries that have overtaken it were told, or else
+// nothing. The merge sees to that, and the disk would be corrupted if it didn't.
+fn Replica.agrees_with_summaries(self, position: Position, entry: Entry) -> Bool {
+  if entry.write is none { return true }
+  every later in position + 1..min(position + @longest_summary + 1, @slots.size) {
+    not (@slots[later] is :applied(ahead) and ahead.describes(later - position) != entry.range())
+  }
+}
+
 // Takes a newly committed entry, and applies all that can now be applied. Returns the positions of
 // those entries, in the order that they were applied.
 pub fn Replica.commit(edit self, position: Position, entry: Frozen<Entry>) -> List<Position> {
   require not @is_committed(position)
   require entry.range().end <= @disk.size
+  require @agrees_with_summaries(position, entry)
+  claim every at: Position {
+    entry_at(@slots, at) == if at == position { some(entry) } else { entry_at(old @slots, at) }
+  }
+
+  claim every at: Position {
+    is_applied(@slots, at) == (is_applied(old @slots, at) or result.has(at))
+  }
+
+  claim every at in result { not is_applied(old @slots, at) }
+  claim every index in 1..result.size { result[index - 1] < result[index] }
 
   @slots.grow_to(position + 1, :gap)
   @slots[position] = :waiting(entry)
   @longest_summary = max(@longest_summary, entry.summary.size)
+  prove every block in 0..@disk.size { @disk[block] == replayed(@slots, block) } by {
+    unapplied_slots_write_nothing(old @slots, @slots, block)
+  }
 
   // One pass is enough, since an entry only ever waits for earlier ones. It stops where no summary
   // can reach back to the first gap.
   var applied = List<Position>(), next = @first_gap
   while next < @slots.size and next - @first_gap <= @longest_summary {
+    invariant @first_gap <= next <= @slots.size and @disk.size == (old @disk).size
+    invariant every at in 0..@first_gap { @slots[at] is :applied(_) }
+    invariant if @first_gap < next { @slots[@first_gap] is :gap }
+    invariant every slot in @slots { fits(slot, @disk.size, @longest_summary) }
+    invariant every at: Position {
+      entry_at(@slots, at) == if at == position { some(entry) } else { entry_at(old @slots, at) }
+    }
+
+    invariant every at: Position {
+      is_applied(@slots, at) == (is_applied(old @slots, at) or applied.has(at))
+    }
+
+    invariant every at in applied { at < next and not is_applied(old @slots, at) }
+    invariant every index in 1..applied.size { applied[index - 1] < applied[index] }
+    invariant overtakes_safely(@slots)
+    invariant every at in 0..next { waits_for_a_reason(@slots, at) }
+    invariant every block in 0..@disk.size { @disk[block] == replayed(@slots, block) }
+
     if @slots[next] is :waiting(waiting) and may_apply(@slots, @first_gap, next, waiting) {
+      spec before = @slots
+      spec late = waiting.value
       write_blocks(edit @disk, waiting)
       @slots[next] = :applied(waiting)
+      prove every block in 0..@disk.size { @disk[block] == replayed(@slots, block) } by {
+        late_write_lands_in_order(before, @slots, next, late, block)
+      }
+
       applied.push(next)
     }
 
@@ -52,6 +113,10 @@ pub fn Replica.commit(edit self, position: Position, entry: Frozen<Entry>) -> Li
 
 // Returns whether the entry at `position` can go ahead of all that's unapplied from `from` on.
 fn may_apply(slots: [Slot], from: Position, position: Position, entry: Entry) -> Bool {
+  require position < slots.size
+  claim result
+    == every earlier in from..position { not must_wait(entry, slots[earlier], position - earlier) }
+
   for earlier in from..position {
     if holds_up(slots[earlier], position - earlier, entry) { return false }
   }
@@ -60,7 +125,9 @@ fn may_apply(slots: [Slot], from: Position, position: Position, entry: Entry) ->
 }
 
 // Returns whether `entry` has to wait for the slot that's `distance` places before it.
-fn holds_up(slot: Slot, distance: Int, entry: Entry) -> Bool {
+fn holds_up(slot: Slot, distance: Size, entry: Entry) -> Bool {
+  claim result == must_wait(entry, slot, distance)
+
   match slot {
     :applied(_) => false
     :waiting(earlier) => earlier.range().overlaps(entry.range())
@@ -72,6 +139,92 @@ fn holds_up(slot: Slot, distance: Int, entry: Entry) -> Bool {
 }
 
 fn write_blocks(edit disk: [Block], entry: Entry) {
+  require entry.range().end <= disk.size
+  claim every block in 0..disk.size { disk[block] == written(entry, block, (old disk)[block]) }
+
   write = entry.write else return
   for offset, block in write.blocks { disk[write.start + offset] = block }
+}
+
+// What the claims mean
+
+spec fn entry_at(slots: [Slot], at: Int) -> Frozen<Entry>? {
+  match try slots.get(at) {
+    :gap => none
+    :waiting(entry) | :applied(entry) => entry
+  }
+}
+
+spec fn is_applied(slots: [Slot], at: Int) -> Bool {
+  0 <= at < slots.size and slots[at] is :applied(_)
+}
+
+spec fn fits(slot: Slot, blocks: Int, longest_summary: Int) -> Bool {
+  match slot {
+    :gap => true
+    :waiting(entry) | :applied(entry) =>
+      entry.range().end <= blocks and entry.summary.size <= longest_summary
+  }
+}
+
+// The rule for an entry and the slot that's `distance` places before it.
+spec fn must_wait(entry: Entry, slot: Slot, distance: Int) -> Bool {
+  match slot {
+    :applied(_) => false
+    :waiting(earlier) => earlier.range().overlaps(entry.range())
+    :gap => not (1 <= distance <= entry.summary.size)
+      or entry.summary[distance - 1].overlaps(entry.range())
+  }
+}
+
+spec fn overtakes_safely(slots: [Slot]) -> Bool {
+  every later in 0..slots.size {
+    every earlier in 0..later {
+      if slots[later] is :applied(entry) { not must_wait(entry, slots[earlier], later - earlier) }
+    }
+  }
+}
+
+spec fn waits_for_a_reason(slots: [Slot], at: Int) -> Bool {
+  if 0 <= at < slots.size and slots[at] is :waiting(entry) {
+    any earlier in 0..at { must_wait(entry, slots[earlier], at - earlier) }
+  } else {
+    true
+  }
+}
+
+// What a block holds after `entry`, if it held `before`.
+spec fn written(entry: Entry, block: Int, before: Block) -> Block {
+  if entry.write is some(write) and write.start <= block < write.start + write.blocks.size {
+    write.blocks[block - write.start]
+  } else {
+    before
+  }
+}
+
+// What a block of zeros holds after the applied entries, taken in log order.
+spec fn replayed(slots: [Slot], block: Int) -> Block {
+  last = slots.last() else return [0; block_bytes]
+  before = replayed(slots[..slots.size - 1], block)
+  if last is :applied(entry) { written(entry, block, before) } else { before }
+}
+
+// Once there are no gaps, nothing is left waiting, so the disk is every entry applied in log order.
+pub proof fn caught_up_disk_is_in_order(replica: Replica, log: [Entry]) {
+  require replica.slots.size == log.size
+  require every at in 0..log.size {
+    entry_at(replica.slots, at) is some(entry) and entry.value == log[at]
+  }
+
+  claim every block in 0..replica.disk.size { replica.disk[block] == in_order(log, block) }
+
+  prove replica.first_gap == log.size
+  prove every block in 0..replica.disk.size { replica.disk[block] == in_order(log, block) } by {
+    all_applied_is_in_order(replica.slots, log, block)
+  }
+}
+
+spec fn in_order(log: [Entry], block: Int) -> Block {
+  last = log.last() else return [0; block_bytes]
+  written(last, block, in_order(log[..log.size - 1], block))
 }
