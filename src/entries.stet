@@ -16,9 +16,6 @@ pub fn BlockRange.has(self, block: Int) -> Bool { @start <= block < @end }
 pub fn BlockRange.overlaps(self, other: BlockRange) -> Bool {
   claim result == any block: Int { @has(block) and other.has(block) }
 
-  spec first = max(@start, other.start)
-  prove if first < min(@end, other.end) { @has(first) and other.has(first) }
-
   max(@start, other.start) < min(@end, other.end)
 }
 

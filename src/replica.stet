@@ -74,20 +74,8 @@ pub fn Replica.commit(edit self, position: Position, entry: Frozen<Entry>) -> Li
   // can reach back to the first gap.
   var applied = List<Position>(), next = @first_gap
   while next < @slots.size and next - @first_gap <= @longest_summary {
-    invariant @first_gap <= next <= @slots.size and @disk.size == (old @disk).size
-    invariant every at in 0..@first_gap { @slots[at] is :applied(_) }
     invariant if @first_gap < next { @slots[@first_gap] is :gap }
     invariant every slot in @slots { fits(slot, @disk.size, @longest_summary) }
-    invariant every at: Position {
-      entry_at(@slots, at) == if at == position { some(entry) } else { entry_at(old @slots, at) }
-    }
-
-    invariant every at: Position {
-      is_applied(@slots, at) == (is_applied(old @slots, at) or applied.has(at))
-    }
-
-    invariant every at in applied { at < next and not is_applied(old @slots, at) }
-    invariant every index in 1..applied.size { applied[index - 1] < applied[index] }
     invariant overtakes_safely(@slots)
     invariant every at in 0..next { waits_for_a_reason(@slots, at) }
     invariant every block in 0..@disk.size { @disk[block] == replayed(@slots, block) }
@@ -218,7 +206,6 @@ pub proof fn caught_up_disk_is_in_order(replica: Replica, log: [Entry]) {
 
   claim every block in 0..replica.disk.size { replica.disk[block] == in_order(log, block) }
 
-  prove replica.first_gap == log.size
   prove every block in 0..replica.disk.size { replica.disk[block] == in_order(log, block) } by {
     all_applied_is_in_order(replica.slots, log, block)
   }

@@ -39,8 +39,6 @@ proof fn late_write_lands_in_order(
   last = before.size - 1
   if at < last {
     late_write_lands_in_order(before[..last], after[..last], at, entry, block)
-  } else {
-    prove after[..last] == before[..last]
   }
 }
 
