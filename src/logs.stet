@@ -37,6 +37,12 @@ pub fn Log.store(edit self, position: Position, entry: Frozen<Entry>) {
 // Returns the entry that puts `write` at the end. Only a leader's log will do, since it has no
 // holes.
 pub fn Log.next_entry(self, write: Write, look_behind: Size) -> Entry {
+  claim result.write == write and result.summary.size == min(look_behind, @entries.size)
+  claim every distance in 1..=result.summary.size {
+    @entries[@entries.size - distance] is some(earlier)
+      and result.describes(distance) == earlier.range()
+  }
+
   summary = List.filled_by(min(look_behind, @size()), back => {
     earlier = @entries[@size() - 1 - back] else panic("a leader's log has no holes")
     earlier.range()
@@ -68,15 +74,65 @@ pub fn Log.replace_tail(edit self, from: Position, tail: Tail) {
 // leader began with a merge too. An older tail may hold a write that a later leader never saw. If
 // that filled a hole, it could overlap a write that has already overtaken the hole.
 pub fn merge(tails: [Tail], term: Term) -> Tail {
+  claim result.term == term
+  claim every tail in tails {
+    if is_newest(tail, tails) { tail.entries.size <= result.entries.size }
+  }
+
+  claim every offset, held in result.entries {
+    held is some(entry)
+      and if any tail in tails { is_newest(tail, tails) and tail.get(offset) is not none } {
+        any tail in tails { is_newest(tail, tails) and tail.get(offset) == held }
+      } else {
+        entry.write is none
+      }
+  }
+
   newest_term = tails.map(tail => tail.term).max() else panic("a majority isn't empty")
   var merged = List<Frozen<Entry>?>()
-  for tail in tails {
+  prove every tail in tails { is_newest(tail, tails) == (tail.term == newest_term) }
+  for done, tail in tails {
+    invariant every at in 0..done {
+      if tails[at].term == newest_term { tails[at].entries.size <= merged.size }
+    }
+
+    invariant every offset in 0..merged.size {
+      is_merged(merged[offset], offset, tails, done, newest_term)
+    }
+
     if tail.term != newest_term { continue }
     merged.grow_to(tail.entries.size, Frozen.of(filler()))
     for offset, held in tail.entries {
+      invariant every at in 0..merged.size {
+        is_merged(merged[at], at, tails, if at < offset { done + 1 } else { done }, newest_term)
+      }
+
       if held is not none { merged[offset] = held }
     }
   }
 
   Tail { term, entries: merged }
+}
+
+spec fn is_newest(tail: Tail, tails: [Tail]) -> Bool {
+  every other in tails { other.term <= tail.term }
+}
+
+// Says that `held` is right for `offset`, going by those of the first `count` tails that are of
+// `term`.
+spec fn is_merged(
+  held: Frozen<Entry>?,
+  offset: Int,
+  tails: [Tail],
+  count: Int,
+  term: Term,
+) -> Bool {
+  entry = held else return false
+  if every at in 0..min(count, tails.size) {
+    tails[at].term != term or tails[at].get(offset) is none
+  } {
+    entry.write is none
+  } else {
+    any at in 0..min(count, tails.size) { tails[at].term == term and tails[at].get(offset) == held }
+  }
 }
