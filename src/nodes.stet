@@ -11,7 +11,11 @@ pub type Count = Int where 1 <= it <= 1 << 56  // Any Size but 0.
 // What all the nodes of a cluster agree on.
 pub data Config { nodes: Count, blocks: Count, look_behind: Size }
 
-pub fn Config.is_majority(self, count: Size) -> Bool { count > @nodes / 2 }
+pub fn Config.is_majority(self, count: Size) -> Bool {
+  claim result == (count > @nodes - count)  // So any two majorities share a node.
+
+  count > @nodes / 2
+}
 
 pub type Event =
   | sent(Message)
@@ -47,6 +51,11 @@ pub type Node {
   ticks_to_election: Int = 0,
   events: List<Event> = [],
 }
+  // A node never goes back to an earlier term, and never changes its vote within one.
+  claim every method {
+    @term > old @term
+      or (@term == old @term and (old @voted_for is none or @voted_for == old @voted_for))
+  }
 
 const min_election_ticks = 10
 
@@ -138,6 +147,8 @@ fn Node.commit_if_held(edit self, position: Position) {
 // Elections
 
 fn Node.enter_term(edit self, term: Term) {
+  require term > @term
+
   @term = term
   @voted_for = none
   @role = :follower
