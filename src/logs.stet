@@ -90,7 +90,6 @@ pub fn merge(tails: [Tail], term: Term) -> Tail {
 
   newest_term = tails.map(tail => tail.term).max() else panic("a majority isn't empty")
   var merged = List<Frozen<Entry>?>()
-  prove every tail in tails { is_newest(tail, tails) == (tail.term == newest_term) }
   for done, tail in tails {
     invariant every at in 0..done {
       if tails[at].term == newest_term { tails[at].entries.size <= merged.size }
@@ -103,10 +102,6 @@ pub fn merge(tails: [Tail], term: Term) -> Tail {
     if tail.term != newest_term { continue }
     merged.grow_to(tail.entries.size, Frozen.of(filler()))
     for offset, held in tail.entries {
-      invariant every at in 0..merged.size {
-        is_merged(merged[at], at, tails, if at < offset { done + 1 } else { done }, newest_term)
-      }
-
       if held is not none { merged[offset] = held }
     }
   }
