@@ -13,7 +13,7 @@ const small_report = """
      656 ms  node 2 leads term 3, after merging the logs of nodes 1, 2 (3 recovered, 0 left empty)
      674 ms  node 0 applies entry 4 (write 3, block 3) ahead of entry 3
 
-  Writes:    5 committed, and on every disk after 680 ms
+  Writes:    5 committed, in a run of 680 ms
   Leaders:   2 elected
   Crashes:   1
   Messages:  352 sent, 84 lost, 8 late, 7 repeated

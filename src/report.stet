@@ -51,7 +51,7 @@ pub fn totals(plan: Plan, outcome: Outcome) -> Text {
   traffic = outcome.traffic
   faults = "{traffic.lost} lost, {traffic.late} late, {traffic.repeated} repeated"
   """
-    Writes:    {plan.writes} committed, and on every disk after {outcome.duration} ms
+    Writes:    {plan.writes} committed, in a run of {outcome.duration} ms
     Leaders:   {outcome.elections} elected
     Crashes:   {plan.crashes}
     Messages:  {traffic.sent} sent, {faults}
