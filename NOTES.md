@@ -14,3 +14,21 @@
    position, whatever crashes, and whatever the network loses, repeats or reorders.
 5. A new leader serves only after it has merged the logs of a majority.
 6. Once caught up, every disk matches, byte for byte, the committed writes applied in order.
+
+## Other rules
+- A write covers 1 to 4 whole blocks of 16 bytes, and a disk starts as zeros. A leader refuses a
+  write that runs past the end.
+- A write is acknowledged when it's committed, which may be before it's applied.
+- A client asks every node again after 30 ms with no answer. Its write still enters the log once.
+- A message takes 1 to 5 ms. A late one, or a repeat, takes up to 300 ms. Clients' messages meet the
+  same faults as the nodes'.
+- A crashed node is down for 20 to 400 ms, and any number may be down at once. It keeps its term,
+  vote, log and disk, and what it knew to be committed. Leaders are likelier to crash.
+- If 10 simulated seconds pass with no write acknowledged and no node restarted, the network's faults
+  stop and the timeline says so. So even `--lost 100` ends. Such a pause on a sound network is
+  reported as stuck.
+- A run ends when every write is acknowledged, every crash has happened, and every node is up and has
+  caught up.
+- Overtakes are counted for each node. One is "sooner" by the time until that node had no gap before
+  it. `--look-behind` changes only when writes are applied, and not when they're committed.
+- Sizes have no limit but memory. Running out of it ends the program with 102.
