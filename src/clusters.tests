@@ -26,7 +26,7 @@ pub fn Cluster.new(size: Count, look_behind: Size = 2) -> Cluster {
 
 fn Cluster.collect(edit self, id: NodeId) {
   for event in @nodes[id].take_events() {
-    @referee.observe(id, event)
+    @referee.watch(@nodes, id, event)
     match event {
       :sent(message) => @in_flight.push(message)
       :elected(election) => @elections.push(election)
@@ -64,6 +64,22 @@ pub fn Cluster.exchange_where(edit self, arrives: fn(Message) -> Bool) {
     message = @in_flight.remove(0)
     if arrives(message) { @deliver(message) }
   }
+}
+
+// Lets these nodes talk, but holds back the messages that `is_late` accepts, and returns them.
+pub fn Cluster.delay_where(
+  edit self,
+  among: [NodeId],
+  is_late: fn(Message) -> Bool,
+) -> List<Message> {
+  var late = List<Message>()
+  @exchange_where(message => {
+    if not (among.has(message.from) and among.has(message.to)) { return false }
+    if is_late(message) { late.push(message) }
+    not is_late(message)
+  })
+
+  late
 }
 
 // Lets these nodes talk until they fall silent. The others are cut off.

@@ -135,6 +135,54 @@ test "nothing overtakes a filler that isn't committed, since the write may yet r
   expect cluster.referee.log.map(entry => entry?.write?.id) == [some(0), some(1)]
 }
 
+test "a leader doesn't count what a follower said that it held in an earlier term" {
+  var cluster = led_by_node_0(5)
+  cluster.submit(0, write_at(0, 0))
+  cluster.tick(0)
+  late = cluster.delay_where([0, 1], message => message.from == 1)
+  expect late.size == 2 and late[0].body is :stored(0) and late[1].body is :holding(_)
+
+  // Node 0 loses write 0 to another leader's log, leads again, and puts write 1 in its place.
+  cluster.elect(2, among: [2, 3, 4])
+  cluster.catch_up(2, among: [0, 2])
+  cluster.elect(0, among: [0, 2, 3])
+  cluster.write(0, write_at(1, 0), among: [0, 2])
+  cluster.deliver(late[each(0, 1)])
+  expect cluster.acknowledged == []
+
+  cluster.catch_up(0, among: [0, 3])
+  expect cluster.acknowledged == [1]
+}
+
+test "no message from an earlier term has any effect, whatever the node's role" {
+  var cluster = led_by_node_0(4)
+  cluster.elect(0, among: [0, 1, 2])
+  cluster.write(0, write_at(0, 0), among: [0, 1])
+  cluster.start_election(3)
+
+  entry = Frozen.of(Entry { write: write_at(1, 1), summary: [] })
+  tail = Tail { term: 1, entries: [entry] }
+  first = Positions { size: 1, except: Set() }
+  bodies: List<Body> = [
+    :ask_vote(0),
+    :vote(tail),
+    :join(0),
+    :adopt(0, tail),
+    :append(0, entry),
+    :stored(0),
+    :commit(0),
+    :heartbeat(first),
+    :holding(first),
+  ]
+
+  // Node 0 leads term 2, node 1 follows it, and node 3 is a candidate in it.
+  edit node = cluster.nodes[each(0, 1, 3)]
+  before = (node.term, node.voted_for, node.role, node.log.tail(0))
+  node.receive(Message { from: 2, to: node.id, term: 1, body: bodies[each(0..9)] })
+  expect node.take_events() == []
+  expect (node.term, node.voted_for, node.role, node.log.tail(0)) == before
+}
+
 type ClusterSize = Int where 1 <= it <= 5
 
 // Takes one random step. A message may arrive many terms late, twice or never.

@@ -3,11 +3,12 @@
 import ./entries { Entry, Position, Write, WriteId, block_bytes }
 import ./logs { Term }
 import ./messages { NodeId }
-import ./nodes { Config, Election, Event }
+import ./nodes { Config, Election, Event, Node }
 
 pub type Violation =
   | two_leaders(Term)
   | minority_merged(Term)
+  | minority_holds(Position)
   | entries_differ(Position)
   | never_submitted(WriteId)
   | committed_twice(WriteId)
@@ -44,7 +45,26 @@ pub fn Referee.new(config: Config) -> Referee {
 
 pub fn Referee.note_submitted(edit self, write: Write) { @submitted[write.id] = write }
 
-pub fn Referee.observe(edit self, node: NodeId, event: Event) {
+// Checks an event of the step that node `id` has just taken.
+pub fn Referee.watch(edit self, nodes: [Node], id: NodeId, event: Event) {
+  if event is :committed(position, entry) and @log.get(position) is none | some(none) {
+    check_holders(nodes, nodes[id].term, position, entry)
+  }
+
+  @observe(id, event)
+}
+
+// Looks in the logs themselves when an entry is first committed. A log of an earlier term doesn't
+// count, since a merge may pass it over.
+fn check_holders(nodes: [Node], term: Term, position: Position, entry: Frozen<Entry>) {
+  holders = nodes.count(node => {
+    node.log.term >= term and node.log.entries.get(position) is some(held) and held == entry
+  })
+
+  if holders * 2 <= nodes.size { fail Violation.minority_holds(position) }
+}
+
+fn Referee.observe(edit self, node: NodeId, event: Event) {
   match event {
     :sent(_) => {}
     :elected(election) => @check_election(election)

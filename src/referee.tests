@@ -1,5 +1,7 @@
 // Each test plays nodes that break one rule, to show that the referee would notice.
+import ./clusters { Cluster }
 import ./entries { filler }
+import ./messages { Message }
 import ./samples { disk_blocks, write_at }
 
 // Writes 0 and 2 share a block.
@@ -40,6 +42,29 @@ test "what's committed is what was submitted, once, and the same everywhere" {
   expect referee.observe(0, commit_of(1, write_at(0, 0))) fails :committed_twice(0)
   expect referee.observe(0, commit_of(1, write_at(1, 5))) fails :never_submitted(1)
   expect referee.observe(0, :acknowledged(3)) fails :acknowledged_early(3)
+}
+
+// Makes the leader believe that `follower` has stored its first entry.
+fn Cluster.forge_stored(edit self, leader: NodeId, follower: NodeId) {
+  @deliver(Message { from: follower, to: leader, term: @nodes[leader].term, body: :stored(0) })
+}
+
+test "an entry that just half of the nodes hold isn't committed" {
+  var cluster = Cluster(4)
+  cluster.elect(0, among: [0, 1, 2, 3])
+  cluster.write(0, write_at(0, 0), among: [0, 1])
+  expect cluster.forge_stored(0, follower: 2) fails :minority_holds(0)
+}
+
+test "a node that has the entry in a log of an earlier term doesn't count as holding it" {
+  var cluster = Cluster(3)
+  cluster.elect(0, among: [0, 1, 2])
+  cluster.submit(0, write_at(0, 0))
+  _ = cluster.delay_where([0, 1], message => message.body is :stored(_))
+  cluster.start_election(0)
+  _ = cluster.delay_where([0, 2], message => message.body is :heartbeat(_))
+  expect cluster.nodes[1].log.entries == cluster.nodes[0].log.entries
+  expect cluster.forge_stored(0, follower: 1) fails :minority_holds(0)
 }
 
 test "a write is applied once, after its commit, and only overtakes where that's safe" {

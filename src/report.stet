@@ -82,6 +82,7 @@ pub fn describe_violation(violation: Violation) -> Text {
   match violation {
     :two_leaders(term) => "term {term} had two leaders"
     :minority_merged(term) => "the leader of term {term} didn't merge the logs of a majority"
+    :minority_holds(position) => "entry {position} was committed, but only a minority held it"
     :entries_differ(position) => "two different entries were committed as entry {position}"
     :never_submitted(id) => "write {id} was committed, but no client sent it"
     :committed_twice(id) => "write {id} was committed twice"

@@ -206,7 +206,7 @@ fn Simulation.tick(edit self, id: NodeId) {
 
 fn Simulation.handle_events(edit self, id: NodeId) {
   for event in @nodes[id].take_events() {
-    @referee.observe(id, event)
+    @referee.watch(@nodes, id, event)
     match event {
       :sent(message) => @network.send(:message(message))
       :acknowledged(write_id) => @network.send(:answer(id, write_id))
