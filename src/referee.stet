@@ -2,12 +2,14 @@
 // uses none of the nodes' code to decide what's right.
 import ./entries { Entry, Position, Write, WriteId, block_bytes }
 import ./logs { Term }
-import ./messages { NodeId }
+import ./messages { Message, NodeId }
 import ./nodes { Config, Election, Event, Node }
 
 pub type Violation =
   | two_leaders(Term)
+  | voted_twice(NodeId, Term)
   | minority_merged(Term)
+  | vote_invented(NodeId, Term)
   | minority_holds(Position)
   | entries_differ(Position)
   | never_submitted(WriteId)
@@ -34,6 +36,7 @@ pub type Referee {
   config: Config,
   views: List<View>,
   terms_with_leader: Set<Term> = Set(),
+  votes: Map<(NodeId, Term), NodeId> = Map(),  // The candidate that each node chose in each term.
   submitted: Map<WriteId, Write> = Map(),
   committed_writes: Set<WriteId> = Set(),
   pub readonly log: List<Frozen<Entry>?> = [],  // All that any node has committed.
@@ -66,18 +69,37 @@ fn check_holders(nodes: [Node], term: Term, position: Position, entry: Frozen<En
 
 fn Referee.observe(edit self, node: NodeId, event: Event) {
   match event {
-    :sent(_) => {}
-    :elected(election) => @check_election(election)
+    :sent(message) => @check_sent(node, message)
+    :elected(election) => @check_election(node, election)
     :committed(position, entry) => @check_commit(node, position, entry)
     :applied(position) => @check_apply(node, position)
     :acknowledged(id) => if not @committed_writes.has(id) { fail Violation.acknowledged_early(id) }
   }
 }
 
-fn Referee.check_election(edit self, election: Election) {
+// A node that asks for votes has given itself its own.
+fn Referee.check_sent(edit self, node: NodeId, message: Message) {
+  if message.body is :ask_vote(_) { @check_vote(node, message.term, candidate: node) }
+  if message.body is :vote(_) { @check_vote(node, message.term, candidate: message.to) }
+}
+
+fn Referee.check_vote(edit self, voter: NodeId, term: Term, candidate: NodeId) {
+  if @votes.put((voter, term), candidate) is some(chosen) and chosen != candidate {
+    fail Violation.voted_twice(voter, term)
+  }
+}
+
+fn Referee.check_election(edit self, leader: NodeId, election: Election) {
   if not @terms_with_leader.add(election.term) { fail Violation.two_leaders(election.term) }
   if Set.of(election.voters).size * 2 <= @config.nodes {
     fail Violation.minority_merged(election.term)
+  }
+
+  @check_vote(leader, election.term, candidate: leader)  // A lone node has nobody to ask.
+  for voter in election.voters {
+    if @votes.get((voter, election.term)) != leader {
+      fail Violation.vote_invented(voter, election.term)
+    }
   }
 }
 

@@ -1,7 +1,8 @@
 // Each test plays nodes that break one rule, to show that the referee would notice.
 import ./clusters { Cluster }
 import ./entries { filler }
-import ./messages { Message }
+import ./logs { Tail }
+import ./messages { Body }
 import ./samples { disk_blocks, write_at }
 
 // Writes 0 and 2 share a block.
@@ -28,8 +29,32 @@ fn election_of(term: Term, voters: List<NodeId>) -> Event {
   :elected(Election { term, voters, recovered: 0, fillers: 0 })
 }
 
+fn Referee.vote(edit self, voter: NodeId, term: Term, candidate: NodeId) {
+  body: Body = :vote(Tail { term: 0, entries: [] })
+  @observe(voter, :sent(Message { from: voter, to: candidate, term, body }))
+}
+
+test "a node votes for one candidate in each term, who may be itself" {
+  var referee = new_referee()
+  referee.vote(1, term: 1, candidate: 0)
+  referee.vote(1, term: 1, candidate: 0)
+  referee.vote(1, term: 2, candidate: 2)
+  expect referee.vote(1, term: 1, candidate: 2) fails :voted_twice(1, 1)
+
+  referee.observe(2, :sent(Message { from: 2, to: 0, term: 3, body: :ask_vote(0) }))
+  expect referee.vote(2, term: 3, candidate: 0) fails :voted_twice(2, 3)
+}
+
+test "a leader's voters have each sent it a vote in its term" {
+  (term, candidate) = each((1, 0), (2, 2), (3, 0))
+  var referee = new_referee()
+  referee.vote(1, term, candidate)
+  expect referee.observe(0, election_of(2, [0, 1])) fails :vote_invented(1, 2)
+}
+
 test "a term has one leader, who merged a majority" {
   var referee = new_referee()
+  referee.vote(1, term: 1, candidate: 0)
   referee.observe(0, election_of(1, [0, 1]))
   expect referee.observe(2, election_of(1, [1, 2])) fails :two_leaders(1)
   expect referee.observe(2, election_of(2, [2, 2])) fails :minority_merged(2)

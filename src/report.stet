@@ -81,7 +81,10 @@ pub fn final_disk(outcome: Outcome) -> Text {
 pub fn describe_violation(violation: Violation) -> Text {
   match violation {
     :two_leaders(term) => "term {term} had two leaders"
+    :voted_twice(node, term) => "node {node} voted for two candidates in term {term}"
     :minority_merged(term) => "the leader of term {term} didn't merge the logs of a majority"
+    :vote_invented(node, term) =>
+      "the leader of term {term} counted a vote that node {node} never sent"
     :minority_holds(position) => "entry {position} was committed, but only a minority held it"
     :entries_differ(position) => "two different entries were committed as entry {position}"
     :never_submitted(id) => "write {id} was committed, but no client sent it"
