@@ -40,6 +40,70 @@ test "every run ends with all its disks right" (
   expect outcome.disks[0].any(byte => byte != 0) == (writes > 0)
 }
 
+// Runs a plan until it's over, and calls `look` with the simulation after each step.
+fn run_steps(plan: Plan, look: fn(Simulation)) -> Simulation {
+  var simulation = Simulation(plan)
+  simulation.start()
+  while not simulation.is_over() {
+    simulation.step()
+    look(simulation)
+    simulation.notes.clear()
+  }
+
+  simulation
+}
+
+// Works out the disk without the referee, from the clients' writes and the order of one node's log.
+test "every disk ends as all the clients' writes, each applied once and in log order" (
+  seed: u64,
+  size: Few,
+  blocks: Few,
+  look_behind: LookBehind,
+  writes: Writes,
+  crashes: Crashes,
+) {
+  plan = Plan {
+    ..usual,
+    seed,
+    config: Config { nodes: size, blocks, look_behind },
+    writes,
+    crashes,
+  }
+
+  var made = Map<WriteId, Write>()
+  ended = run_steps(plan, simulation => {
+    for id in 0..writes {
+      if simulation.clients.unanswered_write(id) is some(write) { made[id] = write }
+    }
+  })
+
+  order = ended.nodes[0].log.entries.filter_map(held => held?.write?.id)
+  expect order.sorted() == List.filled_by(writes, id => id)
+
+  var disk = List.filled(blocks * 16, u8(0)), last_writes = List<WriteId?>()
+  last_writes.grow_to(blocks, none)
+  for id in order {
+    for part, block in made[id].blocks {
+      number = made[id].start + part
+      last_writes[number] = id
+      for offset, byte in block { disk[number * 16 + offset] = byte }
+    }
+  }
+
+  outcome = outcome_of(plan)
+  expect outcome.disks == List.filled(size, disk)
+  expect outcome.last_writes == last_writes
+}
+
+fn Simulation.wipe(edit self, id: NodeId) { @nodes[id] = Node(id, usual.config, random.new(0)) }
+
+test "a run fails if any node's disk is wrong at the end" {
+  id = each(0..3)
+  var simulation = run_steps(usual, _ => {})
+  simulation.wipe(id)
+  expect simulation.finish() fails :disk_differs(id)
+}
+
 test "a seed repeats its run, and another seed doesn't" {
   expect outcome_of(usual) == outcome_of(usual)
   expect outcome_of(usual).disks != outcome_of(Plan { ..usual, seed: 2 }).disks
