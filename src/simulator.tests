@@ -1,4 +1,5 @@
-import ./samples { LookBehind }
+import ./logs { Tail, Term }
+import ./samples { LookBehind, write_at }
 
 const usual = Plan {
   seed: 1,
@@ -127,6 +128,58 @@ test "every crash happens, and every node comes back" (
   notes = notes_of(Plan { ..usual, seed, crashes, writes })
   expect notes.count(note => note is :crashed(_, _)) == crashes
   expect notes.count(note => note is :restarted(_)) == crashes
+}
+
+// What a node keeps through a crash.
+data Saved { term: Term, log: Tail, first_gap: Position, disk: List<u8> }
+
+fn saved_by(node: Node) -> Saved {
+  Saved {
+    term: node.term,
+    log: node.log.tail(0),
+    first_gap: node.replica.first_gap,
+    disk: node.replica.bytes(),
+  }
+}
+
+test "a crashed node stops leading, and stays as it was until it restarts" (seed: u64) {
+  var down = Map<NodeId, Saved>(), restarts = 0
+  _ = run_steps(Plan { ..usual, seed, writes: 30, crashes: 8 }, simulation => {
+    for note in simulation.notes {
+      if note is :crashed(id, _) { down[id] = saved_by(simulation.nodes[id]) }
+    }
+
+    for id, saved in down {
+      expect not simulation.nodes[id].is_leader()
+      expect saved_by(simulation.nodes[id]) == saved
+    }
+
+    for note in simulation.notes {
+      if note is :restarted(id) and down.swap_remove(id) is not none { restarts += 1 }
+    }
+  })
+
+  expect restarts == 8
+}
+
+test "a crashed leader answers no message, write or tick until it restarts as a follower" {
+  var simulation = run_steps(Plan { ..usual, crashes: 0, faults: Faults {} }, _ => {})
+  id = simulation.nodes.find_where(node => node.is_leader()) else panic("a calm run has a leader")
+  saved = saved_by(simulation.nodes[id])
+  sent = simulation.network.traffic.sent
+  request = Message { from: (id + 1) % 3, to: id, term: saved.term + 1, body: :ask_vote(0) }
+
+  simulation.crash(id)
+  simulation.deliver(request)
+  simulation.submit(id, write_at(usual.writes, 0))
+  for _ in 0..100 { simulation.tick(id) }
+  simulation.restart(id)
+  expect not simulation.nodes[id].is_leader()
+  expect saved_by(simulation.nodes[id]) == saved
+  expect simulation.network.traffic.sent == sent
+
+  simulation.deliver(request)
+  expect simulation.network.traffic.sent == sent + 1
 }
 
 test "a long run has merges that recover entries, and merges that fill holes" {
