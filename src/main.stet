@@ -2,11 +2,11 @@
 import cli
 import io
 import system
-import ./network { Faults, Percent }
+import ./network { Faults, Millis, Percent }
 import ./nodes { Config, Count }
 import ./referee { Violation }
 import ./report
-import ./simulator { Plan, Stuck }
+import ./simulator { Note, Outcome, Plan, Stuck }
 
 // Simulates a replicated disk that commits and applies writes around gaps in its log.
 data Options {
@@ -41,10 +41,14 @@ fn Options.plan(self) -> Plan {
   }
 }
 
-fn run(options: Options, print: fn([u8]) fails io.Error) {
+fn run(
+  options: Options,
+  simulate: fn(Plan, fn(Millis, Note) fails io.Error) -> Outcome fails Violation | Stuck | io.Error,
+  print: fn([u8]) fails io.Error,
+) {
   plan = options.plan()
   print(report.heading(plan))
-  outcome = simulator.run(plan, (time, note) => {
+  outcome = simulate(plan, (time, note) => {
     if not options.quiet { print(report.timeline_row(time, note)) }
   })
 
@@ -56,9 +60,12 @@ fn report_error(exit_code: u8, message: Str) -> u8 {
   io.report(exit_code, "overtake: {system.unquoted_line(message)}")
 }
 
-fn main() -> u8 {
+// No options make a run go wrong, so the tests pass a `simulate` that does.
+fn command(
+  simulate: fn(Plan, fn(Millis, Note) fails io.Error) -> Outcome fails Violation | Stuck | io.Error,
+) -> u8 {
   options = cli.read<Options>("overtake") catch e { return cli.report(e) }
-  io.with_stdout(print => run(options, print)) catch failure {
+  io.with_stdout(print => run(options, simulate, print)) catch failure {
     return match failure {
       Violation(broken) => report_error(1, "a rule was broken: {report.describe_violation(broken)}")
       Stuck(_) => report_error(1, "the cluster is stuck, though the network is sound")
@@ -68,3 +75,5 @@ fn main() -> u8 {
 
   0
 }
+
+fn main() -> u8 { command(simulator.run) }

@@ -60,6 +60,54 @@ test "a run says when it had to mend the network" with scenarios {
   })
 }
 
+// Runs the command on a simulation that tells of one restart, and then breaks a rule, or with none,
+// gets stuck.
+fn command_that_fails(violation: Violation?) -> u8 {
+  command((_, tell) => {
+    tell(7, :restarted(2))
+    if violation is some(broken) { fail broken }
+    fail Stuck {}
+  })
+}
+
+const broken_rules: List<(Violation, Text)> = [
+  (:two_leaders(5), "term 5 had two leaders"),
+  (:voted_twice(1, 5), "node 1 voted for two candidates in term 5"),
+  (:minority_merged(5), "the leader of term 5 didn't merge the logs of a majority"),
+  (:vote_invented(1, 5), "the leader of term 5 counted a vote that node 1 never sent"),
+  (:minority_holds(8), "entry 8 was committed, but only a minority held it"),
+  (:entries_differ(8), "two different entries were committed as entry 8"),
+  (:never_submitted(3), "write 3 was committed, but no client sent it"),
+  (:committed_twice(3), "write 3 was committed twice"),
+  (:acknowledged_early(3), "write 3 was acknowledged before it was committed"),
+  (:applied_uncommitted(1, 8), "node 1 applied entry 8 before it was committed"),
+  (:applied_twice(1, 8), "node 1 applied entry 8 twice"),
+  (:beyond_summary(1, 8), "node 1 applied entry 8 past a gap beyond its summary"),
+  (:out_of_order(1, 8), "node 1 applied entry 8 after a later one that overlaps it"),
+  (:disk_differs(1), "node 1's disk isn't the committed writes applied in order"),
+]
+
+const report_so_far = """
+  Seed 1: 3 nodes, 24 blocks of 16 bytes, summaries of 4 entries.
+       7 ms  node 2 restarts
+
+  """
+
+test "a broken rule is named, and ends the run with 1 and no final disk" with scenarios {
+  (violation, words) = broken_rules[each(0..broken_rules.size)]
+  scenarios.run(() => command_that_fails(violation), autostart: false, () => {
+    stderr = "overtake: a rule was broken: {words}\n"
+    expect run_command("") == CommandResult { exit_code: 1, stdout: report_so_far, stderr }
+  })
+}
+
+test "a stuck cluster ends the run with 1 and no final disk" with scenarios {
+  scenarios.run(() => command_that_fails(none), autostart: false, () => {
+    stderr = "overtake: the cluster is stuck, though the network is sound\n"
+    expect run_command("") == CommandResult { exit_code: 1, stdout: report_so_far, stderr }
+  })
+}
+
 test "an option that's out of range is refused" with scenarios {
   option = each("--nodes 0", "--blocks 0", "--clients 0", "--writes -1", "--lost 101")
   with_tool(() => {

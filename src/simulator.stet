@@ -45,7 +45,7 @@ pub data Outcome {
 }
 
 // The cluster made no progress, though the network was sound.
-pub type Stuck {}
+pub data Stuck {}
 
 type Arrival =
   | message(Message)

@@ -96,6 +96,10 @@ test "every disk ends as all the clients' writes, each applied once and in log o
   expect outcome.last_writes == last_writes
 }
 
+fn Simulation.take_steps(edit self, count: Size) {
+  for _ in 0..count { @step() }
+}
+
 fn Simulation.wipe(edit self, id: NodeId) { @nodes[id] = Node(id, usual.config, random.new(0)) }
 
 test "a run fails if any node's disk is wrong at the end" {
@@ -103,6 +107,25 @@ test "a run fails if any node's disk is wrong at the end" {
   var simulation = run_steps(usual, _ => {})
   simulation.wipe(id)
   expect simulation.finish() fails :disk_differs(id)
+}
+
+test "a run fails as soon as a node breaks a rule" {
+  var simulation = run_steps(Plan { ..usual, crashes: 0, faults: Faults {} }, _ => {})
+  id = simulation.nodes.find_where(node => not node.is_leader()) else panic("one node leads")
+  simulation.wipe(id)
+  expect simulation.take_steps(1000) fails :applied_twice(id, 0)
+}
+
+test "a cluster that makes no progress on a sound network is stuck" {
+  faults = each(Faults {}, usual.faults)
+  var simulation = Simulation(Plan { ..usual, crashes: 0, faults })
+  simulation.start()
+  simulation.down = Set.of([1, 2])
+  expect simulation.take_steps(100_000) fails Stuck {}
+
+  // A faulty network is mended first, and then the wait starts again.
+  waits = if faults == Faults {} { 1 } else { 2 }
+  expect waits * 10_000 < simulation.network.now <= waits * 10_010
 }
 
 test "a seed repeats its run, and another seed doesn't" {
