@@ -2,21 +2,26 @@
 import ./entries { Entry, Position, Write, WriteId, filler }
 
 pub type Term = Size  // Each election has a higher one.
+pub type Entries = List<Frozen<Entry>?>
 
 // Holds part of the log of one leader, that of `term`. It never mixes the entries of two leaders'
 // logs, so its summaries always speak of the entries that belong in its holes.
 pub type Log {
   pub readonly term: Term = 0,
-  pub readonly entries: List<Frozen<Entry>?> = [],
+  pub readonly entries: Entries = [],
   positions: Map<WriteId, Position> = Map(),
 }
 
 // A log from some position on.
-pub data Tail { term: Term, entries: List<Frozen<Entry>?> }
+pub data Tail { term: Term, entries: Entries }
 
 pub fn Tail.get(self, offset: Int) -> Frozen<Entry>? { try @entries.get(offset) }
 
-pub fn Log.new() -> Log { Log {} }
+pub fn Log.new() -> Log {
+  claim result.term == 0 and result.entries.is_empty()
+
+  Log {}
+}
 
 pub fn Log.size(self) -> Size { @entries.size }
 
@@ -25,10 +30,22 @@ pub fn Log.get(self, position: Position) -> Frozen<Entry>? { try @entries.get(po
 pub fn Log.position_of(self, id: WriteId) -> Position? { @positions.get(id) }
 
 pub fn Log.tail(self, from: Position) -> Tail {
+  claim result.term == @term and result.entries.size == max(@entries.size - from, 0)
+  claim every at: Position {
+    if at >= from {
+      entry_in(result.entries, at - from) == entry_in(@entries, at)
+    }
+  }
+
   Tail { term: @term, entries: if from < @size() { copy @entries[from..] } else { [] } }
 }
 
 pub fn Log.store(edit self, position: Position, entry: Frozen<Entry>) {
+  claim @term == old @term and @entries.size == max(old @entries.size, position + 1)
+  claim every at: Position {
+    entry_in(@entries, at) == if at == position { some(entry) } else { entry_in(old @entries, at) }
+  }
+
   @entries.grow_to(position + 1, none)
   @entries[position] = entry
   if entry.write is some(write) { @positions[write.id] = position }
@@ -55,6 +72,11 @@ pub fn Log.next_entry(self, write: Write, look_behind: Size) -> Entry {
 // both logs share them.
 pub fn Log.replace_tail(edit self, from: Position, tail: Tail) {
   require from <= @size()
+  claim @term == tail.term and from <= @entries.size <= from + tail.entries.size
+  claim every at: Position {
+    entry_in(@entries, at)
+      == if at < from { entry_in(old @entries, at) } else { entry_in(tail.entries, at - from) }
+  }
 
   for dropped in @entries[from..] {
     if dropped is some(entry) and entry.write is some(write) { @positions.swap_remove(write.id) }
@@ -63,6 +85,12 @@ pub fn Log.replace_tail(edit self, from: Position, tail: Tail) {
   @entries.truncate(from)
   @term = tail.term
   for offset, held in tail.entries {
+    invariant @term == tail.term and from <= @entries.size <= from + offset
+    invariant every at in 0..from + offset {
+      entry_in(@entries, at)
+        == if at < from { entry_in(old @entries, at) } else { entry_in(tail.entries, at - from) }
+    }
+
     if held is some(entry) { @store(from + offset, entry) }
   }
 }
@@ -107,6 +135,11 @@ pub fn merge(tails: [Tail], term: Term) -> Tail {
   }
 
   Tail { term, entries: merged }
+}
+
+// Gives none for a hole, and for any place outside the list.
+pub spec fn entry_in(entries: [Frozen<Entry>?], at: Int) -> Frozen<Entry>? {
+  if 0 <= at < entries.size { entries[at] } else { none }
 }
 
 spec fn is_newest(tail: Tail, tails: [Tail]) -> Bool {
