@@ -1,6 +1,6 @@
 // The history of a whole cluster's elections and logs, and the proof that a sound one never has two
 // entries chosen for one position. Only proofs use this module.
-part proofs/history
+part proofs/history, steps
 
 import ./entries { Entry, Position }
 import ./logs { Entries, Term, entry_in }

@@ -16,3 +16,57 @@ proof fn chosen_is_the_leaders(history: History, term: Term, at: Position, entry
   require history.is_sound() and history.is_chosen(term, at, entry)
   claim history.entry(term, at) == entry
 }
+
+proof fn more_is_a_majority(
+  history: History,
+  later: History,
+  was: fn(NodeId) -> Bool,
+  now: fn(NodeId) -> Bool,
+) {
+  require history.is_majority(was) and later.nodes == history.nodes
+  require every node: NodeId {
+    if was(node) { now(node) }
+  }
+
+  claim later.is_majority(now)
+}
+
+proof fn merged_stays(history: History, later: History, voter: NodeId, term: Term) {
+  require history.is_sound() and later.extends(history) and history.was_merged(voter, term)
+  claim later.was_merged(voter, term)
+}
+
+proof fn reign_stays_lawful(history: History, later: History, term: Term) {
+  require history.is_sound() and later.extends(history)
+  require later.reign(term) == history.reign(term) and later.reign(0) is none
+  claim later.is_lawful(term)
+
+  prove history.is_lawful(term)
+
+  if history.reign(term) is some(reign) {
+    prove history.is_lawful(reign.source)
+    prove every voter: NodeId {
+      if history.was_merged(voter, term) { later.was_merged(voter, term) }
+    } by {
+      merged_stays(history, later, voter, term)
+    }
+
+    more_is_a_majority(
+      history,
+      later,
+      voter => history.was_merged(voter, term),
+      voter => later.was_merged(voter, term),
+    )
+  }
+}
+
+// A step that elects nobody can't make an election unlawful.
+proof fn stays_sound(history: History, later: History) {
+  require history.is_sound() and later.extends(history)
+  require later.has_nothing_ahead() and later.follows_leaders()
+  require every term: Term { later.reign(term) == history.reign(term) }
+  claim later.is_sound()
+
+  prove history.is_lawful(0)
+  prove every term: Term { later.is_lawful(term) } by { reign_stays_lawful(history, later, term) }
+}
