@@ -1,10 +1,10 @@
 // The history of a whole cluster's elections and logs, and the proof that a sound one never has two
 // entries chosen for one position. Only proofs use this module.
-part proofs/history, steps
+part evidence, proofs/history, steps
 
 import ./entries { Entry, Position }
-import ./logs { Entries, Term, entry_in }
-import ./messages { NodeId }
+import ./logs { Entries, Tail, Term, entry_in }
+import ./messages { Message, NodeId }
 
 // A leader's time in office. It merged the logs of term `source`, and so began with `merged`
 // entries.
