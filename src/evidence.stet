@@ -6,7 +6,7 @@ pub spec fn History.backs(self, message: Message) -> Bool {
   opaque
   Message { from, to, term, body } = message
   from < @nodes and match body {
-    :ask_vote(first_gap) | :join(first_gap) => @first_gap(from, term) == first_gap
+    :ask_vote(first_gap) | :join(first_gap) => term > 0 and @first_gap(from, term) == first_gap
     :vote(tail) => @backs_vote(from, to, term, tail)
     :adopt(start, tail) => @first_gap(to, term) == start and @is_leaders_tail(term, start, tail)
     :append(at, entry) => @entry(term, at) == entry

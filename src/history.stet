@@ -50,8 +50,14 @@ pub spec fn History.entry(self, term: Term, at: Position) -> Frozen<Entry>? {
   @held((try @reign(term)).leader, term, at)
 }
 
+pub spec fn first_ids(count: Size) -> [NodeId] {
+  claim result.size == count and every id: NodeId { result.has(id) == (id < count) }
+
+  if count == 0 { [] } else { first_ids(count - 1) + [count - 1] }
+}
+
 pub spec fn History.is_majority(self, is_in: fn(NodeId) -> Bool) -> Bool {
-  2 * range_list(0, @nodes).count(node => is_in(Size(node))) > @nodes
+  2 * first_ids(@nodes).count(is_in) > @nodes
 }
 
 // A majority has held the entry in their logs of one term.

@@ -142,7 +142,14 @@ pub spec fn entry_in(entries: [Frozen<Entry>?], at: Int) -> Frozen<Entry>? {
   if 0 <= at < entries.size { entries[at] } else { none }
 }
 
-spec fn is_newest(tail: Tail, tails: [Tail]) -> Bool {
+pub spec fn newest_term(tails: [Tail]) -> Term {
+  claim every tail in tails { tail.term <= result }
+  claim tails.is_empty() or any tail in tails { tail.term == result }
+
+  tails.map(tail => tail.term).max() else 0
+}
+
+pub spec fn is_newest(tail: Tail, tails: [Tail]) -> Bool {
   every other in tails { other.term <= tail.term }
 }
 

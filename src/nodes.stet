@@ -1,8 +1,11 @@
 // The rules that each node follows. A node uses no clock, network or file. Whoever drives it gives
 // it ticks, messages and writes, and then takes the events that they caused.
+part proofs/nodes
+
 import random
 import ./entries { Entry, Position, Write, WriteId }
-import ./logs { Log, Tail, Term }
+import ./history { History }
+import ./logs { Entries, Log, Tail, Term, entry_in }
 import ./messages { Body, Message, NodeId, Positions }
 import ./replica { Replica }
 
@@ -30,10 +33,9 @@ pub type Refusal = not_leader | outside_disk
 // nothing, both from the leader's first gap on.
 pub data Election { term: Term, voters: List<NodeId>, recovered: Size, fillers: Size }
 
-type Role =
-  | follower
-  | candidate(votes: Map<NodeId, Tail>)
-  | leader(holders: Map<Position, Set<NodeId>>)  // Who has stored each uncommitted entry.
+type Holders = Map<Position, Set<NodeId>>  // Who has stored each uncommitted entry.
+
+type Role = follower | candidate(votes: Map<NodeId, Tail>) | leader(holders: Holders)
 
 pub type Node {
   pub readonly id: NodeId,
@@ -50,7 +52,22 @@ pub type Node {
   role: Role = :follower,
   ticks_to_election: Int = 0,
   events: List<Event> = [],
+
+  // The cluster's history, as of this node's last step. Only proofs read it.
+  pub readonly history: ProofOnly<History>,
 }
+  // All that the node does is a step of the protocol, so the history stays sound.
+  claim @history.is_sound() and @history.nodes == @config.nodes and @id < @config.nodes
+  claim every method except [witness] { @history.follows(old @history, @id) }
+  claim @history.term(@id) == @term and @history.vote(@id, @term) == @voted_for
+  claim @log.term == @term or @history.first_gap(@id, @term) == @replica.first_gap
+  claim @log.term <= @term and is_last_log(@history, @id, @log)
+  claim is_earned(@history, @id, @role, @log)
+
+  // A node commits only what a majority has held, and its log keeps all that it has committed.
+  claim keeps_commits(@history, @log, @replica)
+  claim every event in @events { is_true(@history, @id, event) }
+
   // A node never goes back to an earlier term, and never changes its vote within one.
   claim every method {
     @term > old @term
@@ -61,16 +78,38 @@ const min_election_ticks = 10
 
 pub fn Node.new(id: NodeId, config: Config, take rng: random.Rng) -> Node {
   require id < config.nodes
+  claim result.id == id and result.history == history.start(config.nodes)
 
-  var node = Node { id, config, rng, log: Log(), replica: Replica(config.blocks) }
+  var node = Node {
+    id,
+    config,
+    rng,
+    log: Log(),
+    replica: Replica(config.blocks),
+    history: proof_only(history.start(config.nodes)),
+  }
+
   node.put_off_election()
   node
 }
 
 pub fn Node.is_leader(self) -> Bool { @role is :leader(_) }
 
+// Adds the other nodes' steps to this one's history. It does nothing at run time.
+pub fn Node.witness(edit self, later: ProofOnly<History>) {
+  proved require later.is_sound() and later.extends(@history) and later.is_same_for(@id, @history)
+  claim @history == later
+
+  proof node_stays_sound(self, later)
+  @history = later
+}
+
 // Returns what has happened since the last call, in order.
-pub fn Node.take_events(edit self) -> List<Event> { replace(edit @events, []) }
+pub fn Node.take_events(edit self) -> List<Event> {
+  claim every event in result { is_true(@history, @id, event) }
+
+  replace(edit @events, [])
+}
 
 // Forgets all that a crash loses.
 pub fn Node.crash(edit self) {
@@ -91,6 +130,8 @@ pub fn Node.tick(edit self) {
 }
 
 pub fn Node.receive(edit self, message: Message) {
+  proved require message.to == @id and @history.backs(message)
+
   if message.term < @term { return }
   if message.term > @term { @enter_term(message.term) }
 
@@ -122,15 +163,28 @@ pub fn Node.submit(edit self, write: Write) {
   position = @log.size()
   entry = Frozen.of(@log.next_entry(write, @config.look_behind))
   @log.store(position, entry)
+  if edit @role is :leader(holders) { holders[position] = Set() }
+  proof history.store(@history, @id, @log.entries)
+  spec before = @history
+  @history = proof_only(@history.after_storing(@id, @log.entries))
+  prove @history.extends(before)
+  prove every at: Position {
+    if before.is_settled(@term, at) { @history.is_settled(@term, at) }
+  }
+
   @broadcast(:append(position, entry))
-  @start_counting(position)
+  @count_holder(position, @id)
 }
 
 fn Node.send(edit self, to: NodeId, take body: Body) {
+  proved require @history.backs(Message { from: @id, to, term: @term, body })
+
   @events.push(:sent(Message { from: @id, to, term: @term, body }))
 }
 
 fn Node.broadcast(edit self, body: Body) {
+  proved require every to: NodeId { @history.backs(Message { from: @id, to, term: @term, body }) }
+
   for other in 0..@config.nodes {
     if other != @id { @send(other, body) }
   }
@@ -138,6 +192,8 @@ fn Node.broadcast(edit self, body: Body) {
 
 // Commits an entry of the leader's log. If that's a hole here, a later heartbeat will do it.
 fn Node.commit_if_held(edit self, position: Position) {
+  proved require @log.term == @term and @history.is_settled(@term, position)
+
   if @replica.is_committed(position) { return }
   entry = @log.get(position) else return
   @events.push(:committed(position, entry))
@@ -149,6 +205,8 @@ fn Node.commit_if_held(edit self, position: Position) {
 fn Node.enter_term(edit self, term: Term) {
   require term > @term
 
+  proof history.enter(@history, @id, term, @replica.first_gap)
+  @history = proof_only(@history.after_entering(@id, term, @replica.first_gap))
   @term = term
   @voted_for = none
   @role = :follower
@@ -162,21 +220,33 @@ fn Node.put_off_election(edit self) {
 // Any node may stand, however little its log has, since the merge gives it the rest.
 pub fn Node.start_election(edit self) {
   @enter_term(@term + 1)
-  @voted_for = @id
+  @vote_for(@id)
   @role = :candidate(Map())
   @put_off_election()
   @broadcast(:ask_vote(@replica.first_gap))
   @count_vote(@id, @log.tail(@replica.first_gap))
 }
 
-fn Node.consider_vote(edit self, candidate: NodeId, first_gap: Position) {
-  if @voted_for is some(chosen) and chosen != candidate { return }
+fn Node.vote_for(edit self, candidate: NodeId) {
+  proved require (@voted_for else candidate) == candidate
+
+  proof history.vote(@history, @id, candidate)
+  @history = proof_only(@history.after_voting(@id, candidate))
   @voted_for = candidate
+}
+
+fn Node.consider_vote(edit self, candidate: NodeId, first_gap: Position) {
+  proved require @term > 0 and @history.first_gap(candidate, @term) == first_gap
+
+  if @voted_for is some(chosen) and chosen != candidate { return }
+  @vote_for(candidate)
   @put_off_election()
   @send(candidate, :vote(@log.tail(first_gap)))
 }
 
 fn Node.count_vote(edit self, voter: NodeId, take tail: Tail) {
+  proved require @history.backs_vote(voter, @id, @term, tail)
+
   if edit @role is :candidate(votes) {
     votes[voter] = tail
     if @config.is_majority(votes.size) { @take_office(replace(edit votes, Map())) }
@@ -185,18 +255,41 @@ fn Node.count_vote(edit self, voter: NodeId, take tail: Tail) {
 
 // A candidate commits nothing, so its first gap is still where the voters' tails start.
 fn Node.take_office(edit self, votes: Map<NodeId, Tail>) {
-  merged = logs.merge(votes.values(), @term)
-  @events.push(:elected(describe_election(@id, votes, merged)))
-  @log.replace_tail(@replica.first_gap, merged)
-  @role = :leader(Map())
-  for position in @replica.first_gap..@log.size() {
-    if not @replica.is_committed(position) { @start_counting(position) }
-  }
+  proved require @role is :candidate(_) and 2 * votes.size > @config.nodes
+  proved require every voter, tail in votes { @history.backs_vote(voter, @id, @term, tail) }
 
+  spec before = self
+  tails = votes.values()
+  proof winner_is_the_first(self, votes, tails)
+  merged = logs.merge(tails, @term)
+  @log.replace_tail(@replica.first_gap, merged)
+  @role = :leader(no_holders(@log, @replica))
+  proof merge_is_lawful(before, votes, tails, merged, @log)
+  @history = proof_only(@history.after_electing(@id, logs.newest_term(tails), @log.entries))
+  @events.push(:elected(describe_election(@id, votes, merged)))
+  for position in @uncommitted() { @count_holder(position, @id) }
   @send_heartbeat()
 }
 
+// Starts a count for each entry of the log that isn't known to be committed.
+fn no_holders(log: Log, replica: Replica) -> Holders {
+  claim every at: Position {
+    result.has(at) == (at < log.entries.size and replica.entry(at) is none)
+  }
+
+  claim every _, nodes in result { nodes.is_empty() }
+
+  var holders: Holders = Map()
+  for position in replica.first_gap..log.size() {
+    if not replica.is_committed(position) { holders[position] = Set() }
+  }
+
+  holders
+}
+
 fn describe_election(leader: NodeId, votes: Map<NodeId, Tail>, merged: Tail) -> Election {
+  claim result.term == merged.term
+
   own = votes.get(leader) else panic("a candidate votes for itself")
   var recovered = 0, fillers = 0
   for offset, held in merged.entries {
@@ -214,19 +307,20 @@ fn Node.uncommitted(self) -> List<Position> {
 }
 
 fn Node.send_heartbeat(edit self) {
-  @broadcast(:heartbeat(Positions { size: @log.size(), except: Set.of(@uncommitted()) }))
-}
+  proved require @is_leader()
 
-fn Node.start_counting(edit self, position: Position) {
-  if edit @role is :leader(holders) { holders[position] = Set() }
-  @count_holder(position, @id)
+  @broadcast(:heartbeat(Positions { size: @log.size(), except: Set.of(@uncommitted()) }))
 }
 
 // An entry is committed once a majority has it, whether or not the earlier ones are.
 fn Node.count_holder(edit self, position: Position, holder: NodeId) {
+  proved require holder < @config.nodes and @history.held(holder, @term, position) is not none
+  claim @history == old @history and @term == old @term and @is_leader() == (old self).is_leader()
+
   if edit @role is :leader(holders) and edit holders.get(position) is some(nodes) {
     nodes.add(holder)
     if @config.is_majority(nodes.size) {
+      proof holders_choose(@history, @term, position, nodes)
       holders.swap_remove(position)
       @announce_commit(position)
     }
@@ -234,6 +328,8 @@ fn Node.count_holder(edit self, position: Position, holder: NodeId) {
 }
 
 fn Node.announce_commit(edit self, position: Position) {
+  proved require @is_leader() and @history.is_settled(@term, position)
+
   @commit_if_held(position)
   @broadcast(:commit(position))
   if @own_entry(position).write is some(write) { @events.push(:acknowledged(write.id)) }
@@ -241,6 +337,13 @@ fn Node.announce_commit(edit self, position: Position) {
 
 // Counts what a follower holds, and sends again what it lacks.
 fn Node.repair(edit self, follower: NodeId, held: Positions) {
+  proved require @history.backs(Message {
+    from: follower,
+    to: @id,
+    term: @term,
+    body: :holding(held),
+  })
+
   if not @is_leader() { return }
   for position in @uncommitted() {
     if held.has(position) { @count_holder(position, follower) }
@@ -258,6 +361,10 @@ fn Node.own_entry(self, position: Position) -> Frozen<Entry> {
 fn Node.has_leaders_log(self) -> Bool { @log.term == @term }
 
 fn Node.answer_heartbeat(edit self, leader: NodeId, committed: Positions) {
+  proved require every at: Position {
+    if committed.has(at) { @history.is_settled(@term, at) }
+  }
+
   @role = :follower
   @put_off_election()
   if not @has_leaders_log() {
@@ -277,14 +384,84 @@ fn Node.answer_heartbeat(edit self, leader: NodeId, committed: Positions) {
 // The tail comes in one piece, so a log of this term has all that its leader merged. A second copy
 // is ignored, because it could undo entries that were stored after the first.
 fn Node.adopt(edit self, leader: NodeId, from: Position, tail: Tail) {
+  proved require @history.first_gap(@id, @term) == from
+    and @history.is_leaders_tail(@term, from, tail)
+
   if @has_leaders_log() { return }
+  spec before = self
   @log.replace_tail(from, tail)
+  proof adopting_is_lawful(before, tail, @log)
+  @history = proof_only(@history.after_storing(@id, @log.entries))
   @send(leader, :holding(Positions { size: @log.size(), except: Set() }))
 }
 
 // A follower takes an entry whatever holes there are before it.
 fn Node.store(edit self, leader: NodeId, position: Position, entry: Frozen<Entry>) {
+  proved require @history.entry(@term, position) == entry
+
   if not @has_leaders_log() { return }
   @log.store(position, entry)
+  proof history.store(@history, @id, @log.entries)
+  @history = proof_only(@history.after_storing(@id, @log.entries))
   @send(leader, :stored(position))
+}
+
+// What the claims mean
+
+// The log is the one that the history has for its term, and the node has no later one.
+spec fn is_last_log(history: History, id: NodeId, log: Log) -> Bool {
+  (log.term == 0 or history.reign(log.term) is not none)
+    and (every at: Position { history.held(id, log.term, at) == entry_in(log.entries, at) })
+    and (every at: Position {
+      if at < history.merged(log.term) { entry_in(log.entries, at) is not none }
+    })
+    and every later: Term {
+      every at: Position {
+        if later > log.term { history.held(id, later, at) is none }
+      }
+    }
+}
+
+// A candidate has only real votes, and a leader has won its term and counts only real holders.
+spec fn is_earned(history: History, id: NodeId, role: Role, log: Log) -> Bool {
+  term = history.term(id)
+  match role {
+    :follower => true
+    :candidate(votes) => term > 0
+      and not history.leads(id, term)
+      and every voter, tail in votes { history.backs_vote(voter, id, term, tail) }
+    :leader(holders) => history.leads(id, term)
+      and log.term == term
+      and history.merged(term) <= log.entries.size
+      and (every at: Position {
+        if at < log.entries.size {
+          entry_in(log.entries, at) is not none
+            and (holders.has(at) or history.is_settled(term, at))
+        }
+      })
+      and every at, nodes in holders {
+        at < log.entries.size and every node in nodes {
+          node < history.nodes and history.held(node, term, at) is not none
+        }
+      }
+  }
+}
+
+spec fn keeps_commits(history: History, log: Log, replica: Replica) -> Bool {
+  every at: Position {
+    if replica.entry(at) is some(entry) {
+      entry_in(log.entries, at) == entry and history.is_chosen_by(log.term, at, entry)
+    }
+  }
+}
+
+// Says that the history bears out an event of node `id`.
+pub spec fn is_true(history: History, id: NodeId, event: Event) -> Bool {
+  opaque
+  match event {
+    :sent(message) => history.backs(message)
+    :elected(election) => history.leads(id, election.term)
+    :committed(at, entry) => any term: Term { history.is_chosen(term, at, entry) }
+    :applied(_) | :acknowledged(_) => true
+  }
 }

@@ -136,6 +136,9 @@ fn write_blocks(edit disk: [Block], entry: Entry) {
 
 // What the claims mean
 
+// The entry that's been committed at a position, if any has.
+pub spec fn Replica.entry(self, at: Position) -> Frozen<Entry>? { entry_at(@slots, at) }
+
 spec fn entry_at(slots: [Slot], at: Int) -> Frozen<Entry>? {
   match try slots.get(at) {
     :gap => none

@@ -1,18 +1,23 @@
 // Lemmas for the claims about a cluster's history.
 part of history
 
-proof fn majorities_meet(history: History, first: fn(NodeId) -> Bool, second: fn(NodeId) -> Bool) {
+pub proof fn majorities_meet(
+  history: History,
+  first: fn(NodeId) -> Bool,
+  second: fn(NodeId) -> Bool,
+) {
   require history.is_majority(first) and history.is_majority(second)
   claim any node: NodeId { first(node) and second(node) }
 
-  counts_overlap(
-    range_list(0, history.nodes),
-    node => first(Size(node)),
-    node => second(Size(node)),
-  )
+  counts_overlap(first_ids(history.nodes), first, second)
 }
 
-proof fn chosen_is_the_leaders(history: History, term: Term, at: Position, entry: Frozen<Entry>) {
+pub proof fn chosen_is_the_leaders(
+  history: History,
+  term: Term,
+  at: Position,
+  entry: Frozen<Entry>,
+) {
   require history.is_sound() and history.is_chosen(term, at, entry)
   claim history.entry(term, at) == entry
 }
@@ -69,4 +74,29 @@ proof fn stays_sound(history: History, later: History) {
 
   prove history.is_lawful(0)
   prove every term: Term { later.is_lawful(term) } by { reign_stays_lawful(history, later, term) }
+}
+
+pub proof fn distinct_nodes_are_a_majority(
+  history: History,
+  nodes: [NodeId],
+  is_in: fn(NodeId) -> Bool,
+) {
+  require nodes.all_distinct(node => node) and 2 * nodes.size > history.nodes
+  require every node in nodes { node < history.nodes and is_in(node) }
+  claim history.is_majority(is_in)
+
+  pigeonhole(nodes, node => node, first_ids(history.nodes).filter(is_in))
+}
+
+pub proof fn follows_itself(history: History, actor: NodeId) {
+  about history.follows(history, actor)
+  claim history.follows(history, actor)
+}
+
+pub proof fn follows_in_turn(first: History, second: History, third: History, actor: NodeId) {
+  about second.follows(first, actor), third.follows(second, actor)
+
+  require second.follows(first, actor) and third.follows(second, actor)
+
+  claim third.follows(first, actor)
 }
