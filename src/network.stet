@@ -31,18 +31,39 @@ pub type Network<T> {
   arrivals: Heap<Arrival<T>> = Heap(),
   next_serial: Size = 0,
 }
+  // Whatever else it does, the network makes nothing up.
+  claim every method except [schedule, send] {
+    every waiting in @pending() {
+      any earlier in (old self).pending() { identical(waiting, earlier) }
+    }
+  }
 
-pub fn new<T>(faults: Faults, take rng: random.Rng) -> Network<T> { Network { faults, rng } }
+// The items that are on their way, in no order.
+pub spec fn Network.pending(self) -> [T] { @arrivals.items().map(arrival => arrival.item) }
+
+pub fn new<T>(faults: Faults, take rng: random.Rng) -> Network<T> {
+  claim result.pending().is_empty()
+
+  Network { faults, rng }
+}
 
 pub fn Network.mend(edit self) { @faults = Faults {} }
 
 // Sets a timer, which no fault can affect.
 pub fn Network.schedule(edit self, delay: Millis, take item: T) {
+  claim every waiting in @pending() {
+    identical(waiting, item) or any earlier in (old self).pending() { identical(waiting, earlier) }
+  }
+
   @arrivals.push(Arrival { time: @now + delay, serial: @next_serial, item }, arrives_before)
   @next_serial += 1
 }
 
 pub fn Network.send<T: Copy>(edit self, take item: T) {
+  claim every waiting in @pending() {
+    identical(waiting, item) or any earlier in (old self).pending() { identical(waiting, earlier) }
+  }
+
   @traffic.sent += 1
   if @happens(@faults.lost) {
     @traffic.lost += 1
@@ -64,6 +85,10 @@ pub fn Network.send<T: Copy>(edit self, take item: T) {
 
 // Moves the clock on to the next arrival, and returns it.
 pub fn Network.next(edit self) -> T? {
+  claim if result is some(item) {
+    any earlier in (old self).pending() { identical(item, earlier) }
+  }
+
   arrival = try @arrivals.pop(arrives_before)
   @now = arrival.time
   arrival.item

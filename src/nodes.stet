@@ -59,6 +59,7 @@ pub type Node {
   // All that the node does is a step of the protocol, so the history stays sound.
   claim @history.is_sound() and @history.nodes == @config.nodes and @id < @config.nodes
   claim every method except [witness] { @history.follows(old @history, @id) }
+  claim every method { @id == old @id }
   claim @history.term(@id) == @term and @history.vote(@id, @term) == @voted_for
   claim @log.term == @term or @history.first_gap(@id, @term) == @replica.first_gap
   claim @log.term <= @term and is_last_log(@history, @id, @log)
@@ -152,6 +153,8 @@ pub fn Node.receive(edit self, message: Message) {
 // Takes a client's write. A client that hears nothing may ask again, here or at another node, and
 // its write still enters the log only once.
 pub fn Node.submit(edit self, write: Write) {
+  claim if fails { identical(self, old self) }
+
   if not @is_leader() { fail Refusal.not_leader }
   if write.range().end > @config.blocks { fail Refusal.outside_disk }
 

@@ -3,6 +3,7 @@
 import random
 import ./clients { Clients }
 import ./entries { Position, Write, WriteId }
+import ./history { History }
 import ./messages { Message, NodeId }
 import ./network { Faults, Millis, Network, Traffic, max_delay_ms }
 import ./nodes { Config, Count, Election, Node }
@@ -68,7 +69,12 @@ type Simulation {
   elections: Size = 0,
   tally: Tally,
   notes: List<Note> = [],
+  history: ProofOnly<History>,
 }
+  // All the nodes' steps make up one sound history, and each message on its way was really sent.
+  claim @history.is_sound() and @history.nodes == @nodes.size
+  claim every id, node in @nodes { node.id == id and is_part_of(@history, node) }
+  claim every arrival in @network.pending() { is_genuine(@history, arrival) }
 
 // Passes each note to `tell` as it happens. Fails if a rule is broken, or the cluster is stuck.
 pub fn run<E>(plan: Plan, tell: fn(Millis, Note) fails E) -> Outcome {
@@ -96,6 +102,7 @@ fn Simulation.new(plan: Plan) -> Simulation {
     rng,
     crash_points,
     tally: Tally(config.nodes),
+    history: proof_only(history.start(config.nodes)),
   }
 }
 
@@ -176,13 +183,18 @@ fn Simulation.hear_answer(edit self, id: NodeId, write_id: WriteId) {
 // Nodes
 
 fn Simulation.deliver(edit self, message: Message) {
+  proved require @history.backs(message)
+
   if @down.has(message.to) { return }
+  @nodes[message.to].witness(@history)
   @nodes[message.to].receive(message)
+  @history = @nodes[message.to].history
   @handle_events(message.to)
 }
 
 fn Simulation.submit(edit self, id: NodeId, write: Write) {
   if @down.has(id) { return }
+  @nodes[id].witness(@history)
   @nodes[id].submit(write) catch refusal {
     match refusal {
       :not_leader => return
@@ -190,6 +202,7 @@ fn Simulation.submit(edit self, id: NodeId, write: Write) {
     }
   }
 
+  @history = @nodes[id].history
   @handle_events(id)
 }
 
@@ -199,7 +212,9 @@ fn Simulation.tick(edit self, id: NodeId) {
   if @is_unlucky(id) {
     @crash(id)
   } else {
+    @nodes[id].witness(@history)
     @nodes[id].tick()
+    @history = @nodes[id].history
     @handle_events(id)
   }
 }
@@ -253,4 +268,15 @@ fn Simulation.restart(edit self, id: NodeId) {
   @down.swap_remove(id)
   @notes.push(:restarted(id))
   @last_progress = @network.now
+}
+
+// What the claims mean
+
+// The history has every step that the node has taken, and no others of that node.
+spec fn is_part_of(history: History, node: Node) -> Bool {
+  history.extends(node.history) and history.is_same_for(node.id, node.history)
+}
+
+spec fn is_genuine(history: History, arrival: Arrival) -> Bool {
+  if arrival is :message(message) { history.backs(message) } else { true }
 }

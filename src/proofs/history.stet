@@ -100,3 +100,23 @@ pub proof fn follows_in_turn(first: History, second: History, third: History, ac
 
   claim third.follows(first, actor)
 }
+
+pub proof fn is_its_own_past(history: History, node: NodeId) {
+  about history.is_same_for(node, history)
+  claim history.extends(history) and history.is_same_for(node, history)
+}
+
+pub proof fn others_leave_alone(
+  first: History,
+  second: History,
+  third: History,
+  node: NodeId,
+  actor: NodeId,
+) {
+  about second.is_same_for(node, first), third.follows(second, actor)
+
+  require second.extends(first) and second.is_same_for(node, first)
+  require third.follows(second, actor) and node != actor
+
+  claim third.extends(first) and third.is_same_for(node, first)
+}
