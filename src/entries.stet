@@ -37,3 +37,14 @@ pub fn Entry.range(self) -> BlockRange {
 // Returns the blocks that the entry `distance` places before this one may write, or none if the
 // summary doesn't reach that far.
 pub fn Entry.describes(self, distance: Int) -> BlockRange? { @summary.get(distance - 1) }
+
+// Says that `later` may stand `distance` places after `earlier` in a log. If the earlier entry
+// writes anything, it's just what the later one's summary says.
+pub spec fn may_follow(earlier: Entry, later: Entry, distance: Int) -> Bool {
+  write = earlier.write else return true
+  if 1 <= distance <= later.summary.size {
+    later.summary[distance - 1] == write.range()
+  } else {
+    true
+  }
+}

@@ -2,8 +2,8 @@
 // entries chosen for one position. Only proofs use this module.
 part evidence, proofs/history, steps
 
-import ./entries { Entry, Position }
-import ./logs { Entries, Tail, Term, entry_in }
+import ./entries { Entry, Position, filler, may_follow }
+import ./logs { Entries, Tail, Term, entry_in, is_coherent }
 import ./messages { Message, NodeId }
 
 // A leader's time in office. It merged the logs of term `source`, and so began with `merged`
@@ -86,7 +86,10 @@ pub spec fn History.was_merged(self, voter: NodeId, term: Term) -> Bool {
 // What's true after any number of steps.
 pub spec fn History.is_sound(self) -> Bool {
   opaque
-  @has_nothing_ahead() and @follows_leaders() and every term: Term { @is_lawful(term) }
+  @has_nothing_ahead()
+    and @follows_leaders()
+    and @has_coherent_logs()
+    and every term: Term { @is_lawful(term) }
 }
 
 // No node has done anything in a term that it hasn't reached.
@@ -109,6 +112,22 @@ pub spec fn History.follows_leaders(self) -> Bool {
     every term: Term {
       every at: Position {
         if @held(node, term, at) is some(entry) { @entry(term, at) == entry }
+      }
+    }
+  }
+}
+
+// Every two entries of a leader's log fit together.
+pub spec fn History.has_coherent_logs(self) -> Bool {
+  opaque
+  every term: Term {
+    every first: Position {
+      every second: Position {
+        if first < second
+            and @entry(term, first) is some(earlier)
+            and @entry(term, second) is some(later) {
+          may_follow(earlier, later, second - first)
+        }
       }
     }
   }

@@ -1,5 +1,5 @@
 // One node's log, which may have holes, and how a new leader merges several of them.
-import ./entries { Entry, Position, Write, WriteId, filler }
+import ./entries { Entry, Position, Write, WriteId, filler, may_follow }
 
 pub type Term = Size  // Each election has a higher one.
 pub type Entries = List<Frozen<Entry>?>
@@ -112,7 +112,7 @@ pub fn merge(tails: [Tail], term: Term) -> Tail {
       and if any tail in tails { is_newest(tail, tails) and tail.get(offset) is not none } {
         any tail in tails { is_newest(tail, tails) and tail.get(offset) == held }
       } else {
-        entry.write is none
+        entry.value == filler()
       }
   }
 
@@ -142,6 +142,19 @@ pub spec fn entry_in(entries: [Frozen<Entry>?], at: Int) -> Frozen<Entry>? {
   if 0 <= at < entries.size { entries[at] } else { none }
 }
 
+// Every two entries of the log fit together.
+pub spec fn is_coherent(log: [Frozen<Entry>?]) -> Bool {
+  every first: Position {
+    every second: Position {
+      if first < second
+          and entry_in(log, first) is some(earlier)
+          and entry_in(log, second) is some(later) {
+        may_follow(earlier, later, second - first)
+      }
+    }
+  }
+}
+
 pub spec fn newest_term(tails: [Tail]) -> Term {
   claim every tail in tails { tail.term <= result }
   claim tails.is_empty() or any tail in tails { tail.term == result }
@@ -166,7 +179,7 @@ spec fn is_merged(
   if every at in 0..min(count, tails.size) {
     tails[at].term != term or tails[at].get(offset) is none
   } {
-    entry.write is none
+    entry.value == filler()
   } else {
     any at in 0..min(count, tails.size) { tails[at].term == term and tails[at].get(offset) == held }
   }

@@ -163,6 +163,7 @@ pub fn Node.submit(edit self, write: Write) {
     return
   }
 
+  proof history.part_is_coherent(@history, @term, @log.entries)
   position = @log.size()
   entry = Frozen.of(@log.next_entry(write, @config.look_behind))
   @log.store(position, entry)
@@ -199,6 +200,7 @@ fn Node.commit_if_held(edit self, position: Position) {
 
   if @replica.is_committed(position) { return }
   entry = @log.get(position) else return
+  proof history.part_is_coherent(@history, @term, @log.entries)
   @events.push(:committed(position, entry))
   for applied in @replica.commit(position, entry) { @events.push(:applied(applied)) }
 }

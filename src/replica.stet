@@ -51,6 +51,7 @@ fn Replica.agrees_with_summaries(self, position: Position, entry: Entry) -> Bool
 pub fn Replica.commit(edit self, position: Position, entry: Frozen<Entry>) -> List<Position> {
   require not @is_committed(position)
   require entry.range().end <= @disk.size
+  proved require @agrees_with_summaries(position, entry)
   require @agrees_with_summaries(position, entry)
   claim every at: Position {
     entry_at(@slots, at) == if at == position { some(entry) } else { entry_at(old @slots, at) }

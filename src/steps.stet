@@ -70,6 +70,7 @@ pub proof fn enter(history: History, node: NodeId, term: Term, first_gap: Positi
 
   claim later.is_sound() and later.follows(history, node)
 
+  same_logs_stay_coherent(history, later)
   stays_sound(history, later)
 }
 
@@ -86,6 +87,7 @@ pub proof fn vote(history: History, node: NodeId, candidate: NodeId) {
 
   claim later.is_sound() and later.follows(history, node)
 
+  same_logs_stay_coherent(history, later)
   stays_sound(history, later)
 }
 
@@ -103,11 +105,18 @@ pub proof fn store(history: History, node: NodeId, log: Entries) {
     if history.held(node, term, at) is some(entry) { entry_in(log, at) == entry }
   }
 
-  require history.leads(node, term) or every at: Position {
+  require (history.leads(node, term) and is_coherent(log)) or every at: Position {
     if entry_in(log, at) is some(entry) { history.entry(term, at) == entry }
   }
 
   claim later.is_sound() and later.follows(history, node)
+
+  if history.leads(node, term) {
+    if not is_coherent(log) { part_is_coherent(history, term, log) }
+    stays_coherent(history, later, term, log)
+  } else {
+    same_logs_stay_coherent(history, later)
+  }
 
   stays_sound(history, later)
 }
@@ -152,7 +161,8 @@ pub proof fn only_one_wins(history: History, node: NodeId, term: Term) {
   }
 }
 
-// A node leads only with a majority's support, and with all that its source began with.
+// A node leads only with a majority's support, with all that its source began with, and with no
+// write from anywhere else.
 pub proof fn elect(history: History, node: NodeId, source: Term, log: Entries) {
   spec later = history.after_electing(node, source, log)
   spec term = history.term(node)
@@ -161,7 +171,10 @@ pub proof fn elect(history: History, node: NodeId, source: Term, log: Entries) {
   require source < term and (source == 0 or history.reign(source) is not none)
   require history.is_majority(voter => history.supports(voter, node, source, log))
   require every at: Position {
-    if at < log.size { entry_in(log, at) is not none }
+    if at < log.size {
+      entry_in(log, at) is some(entry)
+        and (entry.value == filler() or history.entry(source, at) == entry)
+    }
   }
 
   require history.merged(source) <= log.size and every at: Position {
@@ -188,4 +201,6 @@ pub proof fn elect(history: History, node: NodeId, source: Term, log: Entries) {
 
   prove later.has_nothing_ahead()
   prove later.follows_leaders()
+  part_is_coherent(history, source, log)
+  stays_coherent(history, later, term, log)
 }

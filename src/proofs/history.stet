@@ -68,7 +68,7 @@ proof fn reign_stays_lawful(history: History, later: History, term: Term) {
 // A step that elects nobody can't make an election unlawful.
 proof fn stays_sound(history: History, later: History) {
   require history.is_sound() and later.extends(history)
-  require later.has_nothing_ahead() and later.follows_leaders()
+  require later.has_nothing_ahead() and later.follows_leaders() and later.has_coherent_logs()
   require every term: Term { later.reign(term) == history.reign(term) }
   claim later.is_sound()
 
@@ -119,4 +119,43 @@ pub proof fn others_leave_alone(
   require third.follows(second, actor) and node != actor
 
   claim third.extends(first) and third.is_same_for(node, first)
+}
+
+// Any part of a leader's log is coherent, even with fillers among it.
+pub proof fn part_is_coherent(history: History, term: Term, log: Entries) {
+  require history.is_sound()
+  require every at: Position {
+    if entry_in(log, at) is some(entry) {
+      entry.value == filler() or history.entry(term, at) == entry
+    }
+  }
+
+  claim is_coherent(log)
+
+  prove history.has_coherent_logs()
+}
+
+proof fn stays_coherent(history: History, later: History, term: Term, log: Entries) {
+  require history.is_sound() and is_coherent(log)
+  require every other: Term {
+    every at: Position {
+      later.entry(other, at)
+        == if other == term { entry_in(log, at) } else { history.entry(other, at) }
+    }
+  }
+
+  claim later.has_coherent_logs()
+
+  prove history.has_coherent_logs()
+}
+
+proof fn same_logs_stay_coherent(history: History, later: History) {
+  require history.is_sound()
+  require every term: Term {
+    every at: Position { later.entry(term, at) == history.entry(term, at) }
+  }
+
+  claim later.has_coherent_logs()
+
+  prove history.has_coherent_logs()
 }
