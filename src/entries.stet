@@ -39,9 +39,10 @@ pub fn Entry.range(self) -> BlockRange {
 pub fn Entry.describes(self, distance: Int) -> BlockRange? { @summary.get(distance - 1) }
 
 // Says that `later` may stand `distance` places after `earlier` in a log. If the earlier entry
-// writes anything, it's just what the later one's summary says.
+// writes anything, it's another write, and just what the later one's summary says.
 pub spec fn may_follow(earlier: Entry, later: Entry, distance: Int) -> Bool {
   write = earlier.write else return true
+  if later.write is some(other) and other.id == write.id { return false }
   if 1 <= distance <= later.summary.size {
     later.summary[distance - 1] == write.range()
   } else {

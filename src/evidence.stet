@@ -125,3 +125,11 @@ pub proof fn message_stays_backed(history: History, later: History, message: Mes
 
   claim later.backs(message)
 }
+
+pub proof fn write_stays_chosen(history: History, later: History, id: WriteId) {
+  about later.extends(history), history.has_chosen_write(id)
+
+  require later.extends(history) and history.has_chosen_write(id)
+
+  claim later.has_chosen_write(id)
+}

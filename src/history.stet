@@ -2,7 +2,7 @@
 // entries chosen for one position. Only proofs use this module.
 part evidence, proofs/history, steps
 
-import ./entries { Entry, Position, filler, may_follow }
+import ./entries { Entry, Position, WriteId, filler, may_follow }
 import ./logs { Entries, Tail, Term, entry_in, is_coherent }
 import ./messages { Message, NodeId }
 
@@ -68,6 +68,15 @@ pub spec fn History.is_chosen(self, term: Term, at: Position, entry: Frozen<Entr
 
 pub spec fn History.is_chosen_by(self, last: Term, at: Position, entry: Frozen<Entry>) -> Bool {
   any term: Term { term <= last and @is_chosen(term, at, entry) }
+}
+
+// A majority has held an entry with this write.
+pub spec fn History.has_chosen_write(self, id: WriteId) -> Bool {
+  any term: Term {
+    any at: Position {
+      @entry(term, at) is some(entry) and entry.write?.id == id and @is_chosen_by(term, at, entry)
+    }
+  }
 }
 
 // The leader of `term` had this node's vote, and took account of all the node's earlier logs.

@@ -18,7 +18,7 @@ pub data Tail { term: Term, entries: Entries }
 pub fn Tail.get(self, offset: Int) -> Frozen<Entry>? { try @entries.get(offset) }
 
 pub fn Log.new() -> Log {
-  claim result.term == 0 and result.entries.is_empty()
+  claim result.term == 0 and result.entries.is_empty() and result.is_indexed()
 
   Log {}
 }
@@ -44,6 +44,12 @@ pub fn Log.store(edit self, position: Position, entry: Frozen<Entry>) {
   claim @term == old @term and @entries.size == max(old @entries.size, position + 1)
   claim every at: Position {
     entry_in(@entries, at) == if at == position { some(entry) } else { entry_in(old @entries, at) }
+  }
+
+  claim if (old self).is_indexed()
+      and has_no_repeats(@entries)
+      and (entry_in(old @entries, position) else entry) == entry {
+    @is_indexed()
   }
 
   @entries.grow_to(position + 1, none)
@@ -78,7 +84,20 @@ pub fn Log.replace_tail(edit self, from: Position, tail: Tail) {
       == if at < from { entry_in(old @entries, at) } else { entry_in(tail.entries, at - from) }
   }
 
-  for dropped in @entries[from..] {
+  claim if (old self).is_indexed() and has_no_repeats(@entries) { @is_indexed() }
+
+  for done, dropped in @entries[from..] {
+    invariant if (old self).is_indexed() {
+      every id: WriteId {
+        @positions.get(id)
+          == if old @positions.get(id) is some(at) and not (from <= at < from + done) {
+            some(at)
+          } else {
+            none
+          }
+      }
+    }
+
     if dropped is some(entry) and entry.write is some(write) { @positions.swap_remove(write.id) }
   }
 
@@ -90,6 +109,8 @@ pub fn Log.replace_tail(edit self, from: Position, tail: Tail) {
       entry_in(@entries, at)
         == if at < from { entry_in(old @entries, at) } else { entry_in(tail.entries, at - from) }
     }
+
+    invariant if (old self).is_indexed() and has_no_repeats(@entries) { @is_indexed() }
 
     if held is some(entry) { @store(from + offset, entry) }
   }
@@ -140,6 +161,28 @@ pub fn merge(tails: [Tail], term: Term) -> Tail {
 // Gives none for a hole, and for any place outside the list.
 pub spec fn entry_in(entries: [Frozen<Entry>?], at: Int) -> Frozen<Entry>? {
   if 0 <= at < entries.size { entries[at] } else { none }
+}
+
+pub spec fn write_id_in(log: [Frozen<Entry>?], at: Position) -> WriteId? {
+  entry_in(log, at)?.write?.id
+}
+
+// `position_of` finds each write of the log where it is, and finds no others.
+pub spec fn Log.is_indexed(self) -> Bool {
+  (every at: Position {
+    if write_id_in(@entries, at) is some(id) { @positions.get(id) == at }
+  })
+    and every id: WriteId {
+      if @positions.get(id) is some(at) { write_id_in(@entries, at) == id }
+    }
+}
+
+pub spec fn has_no_repeats(log: [Frozen<Entry>?]) -> Bool {
+  every first: Position {
+    every second: Position {
+      if first < second and write_id_in(log, first) is some(id) { write_id_in(log, second) != id }
+    }
+  }
 }
 
 // Every two entries of the log fit together.

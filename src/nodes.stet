@@ -62,7 +62,7 @@ pub type Node {
   claim every method { @id == old @id }
   claim @history.term(@id) == @term and @history.vote(@id, @term) == @voted_for
   claim @log.term == @term or @history.first_gap(@id, @term) == @replica.first_gap
-  claim @log.term <= @term and is_last_log(@history, @id, @log)
+  claim @log.term <= @term and is_last_log(@history, @id, @log) and @log.is_indexed()
   claim is_earned(@history, @id, @role, @log)
 
   // A node commits only what a majority has held, and its log keeps all that it has committed.
@@ -271,6 +271,7 @@ fn Node.take_office(edit self, votes: Map<NodeId, Tail>) {
   @role = :leader(no_holders(@log, @replica))
   proof merge_is_lawful(before, votes, tails, merged, @log)
   @history = proof_only(@history.after_electing(@id, logs.newest_term(tails), @log.entries))
+  proof history.part_is_coherent(@history, @term, @log.entries)
   @events.push(:elected(describe_election(@id, votes, merged)))
   for position in @uncommitted() { @count_holder(position, @id) }
   @send_heartbeat()
@@ -397,6 +398,7 @@ fn Node.adopt(edit self, leader: NodeId, from: Position, tail: Tail) {
   @log.replace_tail(from, tail)
   proof adopting_is_lawful(before, tail, @log)
   @history = proof_only(@history.after_storing(@id, @log.entries))
+  proof history.part_is_coherent(@history, @term, @log.entries)
   @send(leader, :holding(Positions { size: @log.size(), except: Set() }))
 }
 
@@ -408,6 +410,7 @@ fn Node.store(edit self, leader: NodeId, position: Position, entry: Frozen<Entry
   @log.store(position, entry)
   proof history.store(@history, @id, @log.entries)
   @history = proof_only(@history.after_storing(@id, @log.entries))
+  proof history.part_is_coherent(@history, @term, @log.entries)
   @send(leader, :stored(position))
 }
 
@@ -467,6 +470,7 @@ pub spec fn is_true(history: History, id: NodeId, event: Event) -> Bool {
     :sent(message) => history.backs(message)
     :elected(election) => history.leads(id, election.term)
     :committed(at, entry) => any term: Term { history.is_chosen(term, at, entry) }
-    :applied(_) | :acknowledged(_) => true
+    :acknowledged(write_id) => history.has_chosen_write(write_id)
+    :applied(_) => true
   }
 }

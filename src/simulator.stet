@@ -174,6 +174,8 @@ fn Simulation.ask(edit self, leader: NodeId?, write: Write) {
 }
 
 fn Simulation.hear_answer(edit self, id: NodeId, write_id: WriteId) {
+  proved require @history.has_chosen_write(write_id)
+
   if not @clients.acknowledge(write_id) { return }
   @last_to_answer = id
   @last_progress = @network.now
@@ -278,5 +280,9 @@ spec fn is_part_of(history: History, node: Node) -> Bool {
 }
 
 spec fn is_genuine(history: History, arrival: Arrival) -> Bool {
-  if arrival is :message(message) { history.backs(message) } else { true }
+  match arrival {
+    :message(message) => history.backs(message)
+    :answer(_, write_id) => history.has_chosen_write(write_id)
+    :request(_, _) | :tick(_) | :retry(_) | :restart(_) => true
+  }
 }

@@ -130,7 +130,7 @@ pub proof fn part_is_coherent(history: History, term: Term, log: Entries) {
     }
   }
 
-  claim is_coherent(log)
+  claim is_coherent(log) and logs.has_no_repeats(log)
 
   prove history.has_coherent_logs()
 }
