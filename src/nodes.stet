@@ -67,6 +67,12 @@ pub type Node {
 
   // A node commits only what a majority has held, and its log keeps all that it has committed.
   claim keeps_commits(@history, @log, @replica)
+  claim every method {
+    every at: Position {
+      if (old @replica).entry(at) is some(entry) { @replica.entry(at) == entry }
+    }
+  }
+
   claim every event in @events { is_true(@history, @id, event) }
 
   // A node never goes back to an earlier term, and never changes its vote within one.
@@ -132,6 +138,7 @@ pub fn Node.tick(edit self) {
 
 pub fn Node.receive(edit self, message: Message) {
   proved require message.to == @id and @history.backs(message)
+  claim if message.term < old @term { identical(self, old self) }
 
   if message.term < @term { return }
   if message.term > @term { @enter_term(message.term) }
@@ -153,7 +160,16 @@ pub fn Node.receive(edit self, message: Message) {
 // Takes a client's write. A client that hears nothing may ask again, here or at another node, and
 // its write still enters the log only once.
 pub fn Node.submit(edit self, write: Write) {
+  claim succeeds == ((old self).is_leader() and write.start + write.blocks.size <= @config.blocks)
   claim if fails { identical(self, old self) }
+
+  // A new write goes at the end, with as long a summary as the cluster asks for.
+  spec end = old @log.entries.size
+  claim if succeeds and old @log.position_of(write.id) is none {
+    entry_in(@log.entries, end) is some(entry)
+      and entry.write == write
+      and entry.summary.size == min(@config.look_behind, end)
+  }
 
   if not @is_leader() { fail Refusal.not_leader }
   if write.range().end > @config.blocks { fail Refusal.outside_disk }

@@ -140,6 +140,11 @@ fn write_blocks(edit disk: [Block], entry: Entry) {
 // The entry that's been committed at a position, if any has.
 pub spec fn Replica.entry(self, at: Position) -> Frozen<Entry>? { entry_at(@slots, at) }
 
+// The first `count` entries have been committed, and no others.
+pub spec fn Replica.has_committed_just(self, count: Int) -> Bool {
+  @slots.size == count and every slot in @slots { slot is not :gap }
+}
+
 spec fn entry_at(slots: [Slot], at: Int) -> Frozen<Entry>? {
   match try slots.get(at) {
     :gap => none
@@ -215,7 +220,7 @@ pub proof fn caught_up_disk_is_in_order(replica: Replica, log: [Entry]) {
   }
 }
 
-spec fn in_order(log: [Entry], block: Int) -> Block {
+pub spec fn in_order(log: [Entry], block: Int) -> Block {
   last = log.last() else return [0; block_bytes]
   written(last, block, in_order(log[..log.size - 1], block))
 }

@@ -3,6 +3,7 @@
 import random
 import ./clients { Clients }
 import ./entries { Position, Write, WriteId }
+import ./guarantees
 import ./history { History }
 import ./messages { Message, NodeId }
 import ./network { Faults, Millis, Network, Traffic, max_delay_ms }
@@ -72,8 +73,8 @@ type Simulation {
   history: ProofOnly<History>,
 }
   // All the nodes' steps make up one sound history, and each message on its way was really sent.
-  claim @history.is_sound() and @history.nodes == @nodes.size
-  claim every id, node in @nodes { node.id == id and is_part_of(@history, node) }
+  claim guarantees.is_cluster(@history, @nodes)
+  claim every method { @history.extends(old @history) }
   claim every arrival in @network.pending() { is_genuine(@history, arrival) }
 
 // Passes each note to `tell` as it happens. Fails if a rule is broken, or the cluster is stuck.
@@ -273,11 +274,6 @@ fn Simulation.restart(edit self, id: NodeId) {
 }
 
 // What the claims mean
-
-// The history has every step that the node has taken, and no others of that node.
-spec fn is_part_of(history: History, node: Node) -> Bool {
-  history.extends(node.history) and history.is_same_for(node.id, node.history)
-}
 
 spec fn is_genuine(history: History, arrival: Arrival) -> Bool {
   match arrival {

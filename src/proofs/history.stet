@@ -159,3 +159,11 @@ proof fn same_logs_stay_coherent(history: History, later: History) {
 
   prove history.has_coherent_logs()
 }
+
+pub proof fn extends_in_turn(first: History, second: History, third: History) {
+  about second.extends(first), third.extends(second)
+
+  require second.extends(first) and third.extends(second)
+
+  claim third.extends(first)
+}
