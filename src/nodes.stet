@@ -5,7 +5,7 @@ part proofs/nodes
 import random
 import ./entries { Entry, Position, Write, WriteId }
 import ./history { History }
-import ./logs { Entries, Log, Tail, Term, entry_in }
+import ./logs { Log, Tail, Term, entry_in }
 import ./messages { Body, Message, NodeId, Positions }
 import ./replica { Replica }
 
@@ -184,14 +184,8 @@ pub fn Node.submit(edit self, write: Write) {
   entry = Frozen.of(@log.next_entry(write, @config.look_behind))
   @log.store(position, entry)
   if edit @role is :leader(holders) { holders[position] = Set() }
-  proof history.store(@history, @id, @log.entries)
-  spec before = @history
+  proof storing_is_lawful(old self, @log)
   @history = proof_only(@history.after_storing(@id, @log.entries))
-  prove @history.extends(before)
-  prove every at: Position {
-    if before.is_settled(@term, at) { @history.is_settled(@term, at) }
-  }
-
   @broadcast(:append(position, entry))
   @count_holder(position, @id)
 }
@@ -245,11 +239,13 @@ pub fn Node.start_election(edit self) {
   @role = :candidate(Map())
   @put_off_election()
   @broadcast(:ask_vote(@replica.first_gap))
+  proof vote_is_backed(self, @id, @replica.first_gap)
   @count_vote(@id, @log.tail(@replica.first_gap))
 }
 
 fn Node.vote_for(edit self, candidate: NodeId) {
   proved require (@voted_for else candidate) == candidate
+  claim @history.vote(@id, @term) == candidate and @history.extends(old @history)
 
   proof history.vote(@history, @id, candidate)
   @history = proof_only(@history.after_voting(@id, candidate))
@@ -262,6 +258,7 @@ fn Node.consider_vote(edit self, candidate: NodeId, first_gap: Position) {
   if @voted_for is some(chosen) and chosen != candidate { return }
   @vote_for(candidate)
   @put_off_election()
+  proof vote_is_backed(self, candidate, first_gap)
   @send(candidate, :vote(@log.tail(first_gap)))
 }
 
@@ -279,15 +276,13 @@ fn Node.take_office(edit self, votes: Map<NodeId, Tail>) {
   proved require @role is :candidate(_) and 2 * votes.size > @config.nodes
   proved require every voter, tail in votes { @history.backs_vote(voter, @id, @term, tail) }
 
-  spec before = self
   tails = votes.values()
   proof winner_is_the_first(self, votes, tails)
   merged = logs.merge(tails, @term)
   @log.replace_tail(@replica.first_gap, merged)
   @role = :leader(no_holders(@log, @replica))
-  proof merge_is_lawful(before, votes, tails, merged, @log)
+  proof merge_is_lawful(old self, votes, tails, merged, @log)
   @history = proof_only(@history.after_electing(@id, logs.newest_term(tails), @log.entries))
-  proof history.part_is_coherent(@history, @term, @log.entries)
   @events.push(:elected(describe_election(@id, votes, merged)))
   for position in @uncommitted() { @count_holder(position, @id) }
   @send_heartbeat()
@@ -410,11 +405,9 @@ fn Node.adopt(edit self, leader: NodeId, from: Position, tail: Tail) {
     and @history.is_leaders_tail(@term, from, tail)
 
   if @has_leaders_log() { return }
-  spec before = self
   @log.replace_tail(from, tail)
-  proof adopting_is_lawful(before, tail, @log)
+  proof adopting_is_lawful(old self, tail, @log)
   @history = proof_only(@history.after_storing(@id, @log.entries))
-  proof history.part_is_coherent(@history, @term, @log.entries)
   @send(leader, :holding(Positions { size: @log.size(), except: Set() }))
 }
 
@@ -424,9 +417,8 @@ fn Node.store(edit self, leader: NodeId, position: Position, entry: Frozen<Entry
 
   if not @has_leaders_log() { return }
   @log.store(position, entry)
-  proof history.store(@history, @id, @log.entries)
+  proof storing_is_lawful(old self, @log)
   @history = proof_only(@history.after_storing(@id, @log.entries))
-  proof history.part_is_coherent(@history, @term, @log.entries)
   @send(leader, :stored(position))
 }
 

@@ -205,6 +205,7 @@ fn Simulation.submit(edit self, id: NodeId, write: Write) {
     }
   }
 
+  prove @nodes[id].history.extends(@history)
   @history = @nodes[id].history
   @handle_events(id)
 }

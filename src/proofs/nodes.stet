@@ -36,6 +36,38 @@ proof fn holders_choose(past: History, term: Term, at: Position, holders: Set<No
   }
 }
 
+proof fn vote_is_backed(node: Node, candidate: NodeId, start: Position) {
+  require node.term > 0 and node.voted_for == candidate
+  require node.history.first_gap(candidate, node.term) == start
+  claim node.history.backs_vote(node.id, candidate, node.term, node.log.tail(start))
+}
+
+// `log` is the node's with more entries, which are the leader's unless the node leads.
+proof fn storing_is_lawful(node: Node, log: Log) {
+  spec past = node.history
+  spec later = past.after_storing(node.id, log.entries)
+
+  require node.log.term == node.term and log.term == node.term
+  require every at: Position {
+    if entry_in(node.log.entries, at) is some(entry) { entry_in(log.entries, at) == entry }
+  }
+
+  require (past.leads(node.id, node.term) and logs.is_coherent(log.entries)) or every at: Position {
+    if entry_in(log.entries, at) is some(entry) { past.entry(node.term, at) == entry }
+  }
+
+  claim later.is_sound() and later.follows(past, node.id) and later.extends(past)
+  claim is_last_log(later, node.id, log) and logs.has_no_repeats(log.entries)
+  claim keeps_commits(later, log, node.replica)
+  claim every at: Position {
+    if past.is_settled(node.term, at) { later.is_settled(node.term, at) }
+  }
+
+  history.store(past, node.id, log.entries)
+  prove later.extends(past)
+  history.part_is_coherent(later, node.term, log.entries)
+}
+
 // A newer leader's log has every entry that the node has committed.
 proof fn leader_has_commits(node: Node, term: Term, at: Position) {
   require node.log.term < term and node.history.reign(term) is not none
@@ -76,7 +108,7 @@ proof fn adopting_is_lawful(node: Node, tail: Tail, log: Log) {
   require node.history.is_leaders_tail(node.term, node.replica.first_gap, tail)
 
   claim later.is_sound() and later.follows(node.history, node.id)
-  claim is_last_log(later, node.id, log)
+  claim is_last_log(later, node.id, log) and logs.has_no_repeats(log.entries)
   claim keeps_commits(later, log, node.replica)
   claim every at: Position {
     if at < log.entries.size { entry_in(log.entries, at) is not none }
@@ -95,6 +127,7 @@ proof fn adopting_is_lawful(node: Node, tail: Tail, log: Log) {
   }
 
   history.store(node.history, node.id, log.entries)
+  history.part_is_coherent(node.history, node.term, log.entries)
   prove later.extends(node.history)
 }
 
@@ -236,7 +269,7 @@ proof fn merge_is_lawful(
   require merged == logs.merge(tails, node.term) and is_spliced(log, node, merged)
 
   claim later.is_sound() and later.follows(past, node.id)
-  claim is_last_log(later, node.id, log)
+  claim is_last_log(later, node.id, log) and logs.has_no_repeats(log.entries)
   claim keeps_commits(later, log, node.replica)
   claim every at: Position {
     if at < log.entries.size { entry_in(log.entries, at) is not none }
@@ -292,6 +325,7 @@ proof fn merge_is_lawful(
   }
 
   history.elect(past, node.id, source, log.entries)
+  history.part_is_coherent(past, source, log.entries)
   prove later.extends(past)
   prove every at: Position {
     if node.replica.entry(at) is some(entry) { entry_in(log.entries, at) == entry }
