@@ -53,6 +53,8 @@ pub proof fn commits_agree(
     prove past.is_chosen_by(nodes[id].log.term, at, entry)
     prove past.is_chosen_by(nodes[other_id].log.term, other_at, other)
     spec last = max(nodes[id].log.term, nodes[other_id].log.term)
+
+    // The newer of the two logs had a leader, whose log has both entries.
     prove past.reign(last) is not none by {
       has_had_a_leader(past, nodes[id], at)
       has_had_a_leader(past, nodes[other_id], other_at)
@@ -72,7 +74,6 @@ pub proof fn commits_are_never_lost(past: History, nodes: [Node], id: NodeId, at
   }
 
   if nodes[id].replica.entry(at) is some(entry) {
-    prove past.is_chosen_by(nodes[id].log.term, at, entry)
     chosen_is_in_most_logs(past, nodes, nodes[id].log.term, at, entry)
   }
 }

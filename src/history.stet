@@ -172,6 +172,8 @@ pub proof fn leaders_keep_what_is_chosen(
   claim history.entry(later, at) == entry
   claim later == term or at < history.merged(later)
 
+  // A node that held the entry was merged. Either the source is that term, and the merge took the
+  // entry, or it's a newer one, whose leader began with the entry in turn.
   majorities_meet(
     history,
     node => history.held(node, term, at) == entry,

@@ -239,7 +239,6 @@ pub fn Node.start_election(edit self) {
   @role = :candidate(Map())
   @put_off_election()
   @broadcast(:ask_vote(@replica.first_gap))
-  proof vote_is_backed(self, @id, @replica.first_gap)
   @count_vote(@id, @log.tail(@replica.first_gap))
 }
 
@@ -258,7 +257,6 @@ fn Node.consider_vote(edit self, candidate: NodeId, first_gap: Position) {
   if @voted_for is some(chosen) and chosen != candidate { return }
   @vote_for(candidate)
   @put_off_election()
-  proof vote_is_backed(self, candidate, first_gap)
   @send(candidate, :vote(@log.tail(first_gap)))
 }
 

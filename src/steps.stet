@@ -87,7 +87,6 @@ pub proof fn vote(history: History, node: NodeId, candidate: NodeId) {
 
   claim later.is_sound() and later.follows(history, node)
 
-  same_logs_stay_coherent(history, later)
   stays_sound(history, later)
 }
 
@@ -112,7 +111,6 @@ pub proof fn store(history: History, node: NodeId, log: Entries) {
   claim later.is_sound() and later.follows(history, node)
 
   if history.leads(node, term) {
-    if not is_coherent(log) { part_is_coherent(history, term, log) }
     stays_coherent(history, later, term, log)
   } else {
     same_logs_stay_coherent(history, later)
@@ -150,8 +148,6 @@ pub proof fn only_one_wins(history: History, node: NodeId, term: Term) {
   require history.is_sound() and history.is_majority(voter => history.vote(voter, term) == node)
   claim history.reign(term) is none or history.leads(node, term)
 
-  prove history.is_lawful(term)
-
   if history.reign(term) is not none {
     majorities_meet(
       history,
@@ -184,9 +180,6 @@ pub proof fn elect(history: History, node: NodeId, source: Term, log: Entries) {
   claim later.is_sound() and later.follows(history, node)
 
   prove later.extends(history) and history.is_lawful(0)
-  prove every voter: NodeId {
-    if history.supports(voter, node, source, log) { later.was_merged(voter, term) }
-  }
 
   more_is_a_majority(
     history,
@@ -194,7 +187,6 @@ pub proof fn elect(history: History, node: NodeId, source: Term, log: Entries) {
     voter => history.supports(voter, node, source, log),
     voter => later.was_merged(voter, term),
   )
-  prove later.is_lawful(term)
   prove every other: Term { later.is_lawful(other) } by {
     if other != term { reign_stays_lawful(history, later, other) }
   }

@@ -31,12 +31,8 @@ proof fn holder_still_has(
   require past.is_chosen(term, at, entry) and past.held(node.id, term, at) == entry
   claim entry_in(node.log.entries, at) == entry
 
-  prove node.history.held(node.id, term, at) == entry
-
   if term < node.log.term {
     history.leaders_keep_what_is_chosen(past, term, at, entry, node.log.term)
-    prove at < node.history.merged(node.log.term)
-    prove past.held(node.id, node.log.term, at) == entry_in(node.log.entries, at)
   }
 }
 
@@ -93,13 +89,10 @@ proof fn settled_write_is_safe(
 
   if past.entry(term, at) is some(entry) {
     chosen_is_in_most_logs(past, nodes, term, at, entry)
-    prove nodes.count(node => entry_in(node.log.entries, at) == entry)
-      <= nodes.count(node => write_id_in(node.log.entries, at) == write_id)
     prove every node in nodes {
       if node.replica.entry(at) is some(own) { own == entry }
     } by {
       if node.replica.entry(at) is some(own) {
-        prove past.is_chosen_by(node.log.term, at, own)
         prove every first: Term {
           every second: Term {
             if past.is_chosen(first, at, own) and past.is_chosen(second, at, entry) { own == entry }

@@ -8,8 +8,6 @@ pub proof fn majorities_meet(
 ) {
   require history.is_majority(first) and history.is_majority(second)
   claim any node: NodeId { first(node) and second(node) }
-
-  counts_overlap(first_ids(history.nodes), first, second)
 }
 
 pub proof fn chosen_is_the_leaders(
@@ -131,8 +129,6 @@ pub proof fn part_is_coherent(history: History, term: Term, log: Entries) {
   }
 
   claim is_coherent(log) and logs.has_no_repeats(log)
-
-  prove history.has_coherent_logs()
 }
 
 proof fn stays_coherent(history: History, later: History, term: Term, log: Entries) {
@@ -145,8 +141,6 @@ proof fn stays_coherent(history: History, later: History, term: Term, log: Entri
   }
 
   claim later.has_coherent_logs()
-
-  prove history.has_coherent_logs()
 }
 
 proof fn same_logs_stay_coherent(history: History, later: History) {
@@ -156,8 +150,6 @@ proof fn same_logs_stay_coherent(history: History, later: History) {
   }
 
   claim later.has_coherent_logs()
-
-  prove history.has_coherent_logs()
 }
 
 pub proof fn extends_in_turn(first: History, second: History, third: History) {

@@ -32,14 +32,7 @@ proof fn holders_choose(past: History, term: Term, at: Position, holders: Set<No
       SpecSet.of(holders.keys()).keys(),
       node => past.held(node, term, at) == entry,
     )
-    prove past.is_chosen(term, at, entry)
   }
-}
-
-proof fn vote_is_backed(node: Node, candidate: NodeId, start: Position) {
-  require node.term > 0 and node.voted_for == candidate
-  require node.history.first_gap(candidate, node.term) == start
-  claim node.history.backs_vote(node.id, candidate, node.term, node.log.tail(start))
 }
 
 // `log` is the node's with more entries, which are the leader's unless the node leads.
@@ -64,7 +57,6 @@ proof fn storing_is_lawful(node: Node, log: Log) {
   }
 
   history.store(past, node.id, log.entries)
-  prove later.extends(past)
   history.part_is_coherent(later, node.term, log.entries)
 }
 
@@ -128,7 +120,6 @@ proof fn adopting_is_lawful(node: Node, tail: Tail, log: Log) {
 
   history.store(node.history, node.id, log.entries)
   history.part_is_coherent(node.history, node.term, log.entries)
-  prove later.extends(node.history)
 }
 
 // Says that the votes are a majority's, that each brings its voter's last log, and that `tails` are
@@ -193,10 +184,8 @@ proof fn source_has_chosen(
     voter => past.held(voter, term, at) == entry,
     voter => votes.has(voter),
   )
-  prove term <= source
+  prove term <= source  // That voter's last log is no older than the one that had the entry.
   history.chosen_is_the_leaders(past, term, at, entry)
-  prove past.is_lawful(0)
-  prove past.reign(source) is not none
   history.leaders_keep_what_is_chosen(past, term, at, entry, source)
 }
 
@@ -228,7 +217,6 @@ proof fn merge_gives(
   }
 
   if at < from {
-    prove node.replica.entry(at) is not none
     if node.replica.entry(at) is some(entry) {
       prove every term: Term {
         if term < node.term and past.is_chosen(term, at, entry) { past.entry(source, at) == entry }
@@ -237,7 +225,6 @@ proof fn merge_gives(
       }
     }
   } else {
-    prove every tail in tails { logs.is_newest(tail, tails) == (tail.term == source) }
     prove every tail in tails {
       if tail.term == source and tail.get(at - from) is some(entry) {
         past.entry(source, at) == entry
@@ -290,13 +277,10 @@ proof fn merge_is_lawful(
         entry_in(log.entries, at) == entry
       }
     }
-  } by {
-    merge_gives(node, votes, tails, merged, log, at)
   }
 
   prove any _, tail in votes { tail.term == source }
   prove source < node.term and (source == 0 or past.reign(source) is not none)
-  prove every voter, _ in votes { past.supports(voter, node.id, source, log.entries) }
   history.distinct_nodes_are_a_majority(
     past,
     SpecMap.of(votes).keys(),
@@ -312,12 +296,6 @@ proof fn merge_is_lawful(
     }
   }
 
-  prove every at: Position {
-    if at < past.merged(source) {
-      entry_in(log.entries, at) is some(entry) and past.entry(source, at) == entry
-    }
-  }
-
   prove past.merged(source) <= log.entries.size by {
     if past.merged(source) > 0 {
       prove entry_in(log.entries, past.merged(source) - 1) is not none
@@ -326,7 +304,6 @@ proof fn merge_is_lawful(
 
   history.elect(past, node.id, source, log.entries)
   history.part_is_coherent(past, source, log.entries)
-  prove later.extends(past)
   prove every at: Position {
     if node.replica.entry(at) is some(entry) { entry_in(log.entries, at) == entry }
   } by {
