@@ -76,4 +76,8 @@ fn command(
   0
 }
 
-fn main() -> u8 { command(simulator.run) }
+fn main() -> u8 {
+  claim any command(_) returned exit_code { exit_code == result }
+
+  command(simulator.run)
+}

@@ -79,6 +79,8 @@ type Simulation {
 
 // Passes each note to `tell` as it happens. Fails if a rule is broken, or the cluster is stuck.
 pub fn run<E>(plan: Plan, tell: fn(Millis, Note) fails E) -> Outcome {
+  claim if succeeds { Referee.check_disks returned _ }
+
   var simulation = Simulation(plan)
   simulation.start()
   while not simulation.is_over() {

@@ -138,6 +138,17 @@ test "with one client, faults and crashes make no difference to the disks" (seed
   expect outcome_of(plan).disks == outcome_of(Plan { ..plan, crashes: 0, faults: Faults {} }).disks
 }
 
+test "summaries make no difference to the messages or the disks" (
+  seed: u64,
+  look_behind: LookBehind,
+) {
+  plan = Plan { ..usual, seed, writes: 20 }
+  first = outcome_of(plan)
+  second = outcome_of(Plan { ..plan, config: Config { ..plan.config, look_behind } })
+  expect (first.duration, first.traffic, first.disks)
+    == (second.duration, second.traffic, second.disks)
+}
+
 test "the network is mended only if nothing gets through" {
   expect not notes_of(usual).has(:network_mended)
   expect notes_of(Plan { ..usual, faults: Faults { lost: 100 } })[0] == :network_mended
