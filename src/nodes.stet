@@ -163,12 +163,11 @@ pub fn Node.submit(edit self, write: Write) {
   claim succeeds == ((old self).is_leader() and write.start + write.blocks.size <= @config.blocks)
   claim if fails { identical(self, old self) }
 
-  // A new write goes at the end, with as long a summary as the cluster asks for.
+  // A new write goes at the end, with the summary that the cluster asks for.
   spec end = old @log.entries.size
   claim if succeeds and old @log.position_of(write.id) is none {
     entry_in(@log.entries, end) is some(entry)
-      and entry.write == write
-      and entry.summary.size == min(@config.look_behind, end)
+      and entry.value == (old @log).next_entry(write, @config.look_behind)
   }
 
   if not @is_leader() { fail Refusal.not_leader }
