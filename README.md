@@ -57,26 +57,68 @@ seconds and 500 MB.
   described, or nothing.
 
 ## What's proved
-Of one node's disk, whatever order entries are committed in:
+Of the whole cluster, at every moment of any run, whatever crashes and whatever the network loses,
+repeats or reorders (src/guarantees.stet):
+- A term has at most one leader. Only a leader takes writes, and it leads only once it has merged
+  the logs of a majority who voted for it.
+- No two nodes commit different entries at one position, and no write is committed at two.
+- An entry that any node has committed is in the logs of a majority, and that node never drops it.
+- A write that was acknowledged is in the logs of a majority, and no node commits anything else in
+  its place.
+- A node that has committed the whole log has just the disk that the log gives in order.
+
+Of each node's disk, whatever order entries are committed in (src/replica.stet):
 - A write never goes ahead of an earlier one that shares a block with it, or of a gap beyond its
   summary, and is applied only once.
+- A gap is only ever filled by the write that the summaries described, or by nothing.
 - A committed write that has nothing to wait for is applied at once.
-- The disk always equals the applied writes taken in log order. When no gap is left, that's every
-  committed write.
+- The disk always equals the applied writes taken in log order.
 
-Those rest on a gap being filled by the write that the summaries described, or by nothing. That is
-checked on every commit, and the program would stop if it failed.
-
-Of the other rules:
-- A new entry's summary has the exact ranges of the entries just before it in the leader's log.
+Of each node's log and votes (src/logs.stet and src/nodes.stet):
+- A leader takes every write that fits the disk. A new one goes at the end of its log, with a
+  summary that has the exact ranges of the entries just before it, as many as it's set to look
+  behind.
 - A merge leaves no holes. Wherever a log of the newest term has an entry, it takes one from such a
   log, and elsewhere it writes nothing.
-- A node never goes back a term, or changes its vote within one.
+- A node never goes back a term, or changes its vote within one, and it ignores every message of an
+  earlier term.
+
+### How the cluster's proof is laid out
+None of this costs anything at run time.
+1. src/history.stet describes all that the nodes have done, and proves that a *sound* history never
+   has two entries chosen for one position.
+2. src/steps.stet states the protocol as four steps, and proves that each keeps a history sound.
+3. src/evidence.stet says what each message tells of the history, and proves that it stays true.
+4. src/nodes.stet proves that a node takes only those steps, and that its messages are true.
+5. src/simulator.stet proves that it delivers only true messages, and that its nodes share one
+   history.
+
+So if you add a message, say in `History.backs` what it means. If you change a node's term, vote or
+log, record the step in its `history`.
+
+### Where the proofs stop
+- They say that nothing goes wrong, and not that anything gets done. A cluster that never elected a
+  leader or committed a write would meet them. Nor do they rule out a panic.
+- A crash is `Node.crash`, which comes between steps and loses nothing that's saved (NOTES.md).
+- They end at each node's blocks, and at the answer that a client hears. Turning those into the
+  report is only tested.
 
 ## What's only tested
-That the nodes agree isn't proved: that a term has one leader, who has merged a majority's logs, that
-all nodes commit the same entry at each place, that an acknowledged write is never lost or committed
-twice, and that every node catches up. A referee (src/referee.stet) checks those during every run,
-along with the order of writes and each byte of the final disks. The tests put it over hand-made
-changes of leader, and over random runs with crashes and with lost, late and repeated messages. The
-simulator and its report are only tested too.
+- That leaders get elected, that writes get committed and acknowledged, and that every node catches
+  up. A run that stops making progress is reported as stuck.
+- That a committed write has the bytes that its client sent.
+- That the simulator's faults happen: messages are lost, late and repeated, and a crashed node stops
+  leading and does nothing until it restarts.
+- The report, its counts, and the exit codes. No options break a rule, so the tests of exit code 1
+  give the command a simulation that fails.
+
+The tests use hand-made changes of leader, and random runs with crashes and faulty networks. One
+works out each run's final disk for itself, from the clients' writes.
+
+## What's checked at run time
+A referee (src/referee.stet) watches every run, and ends it at the first broken rule. It checks a
+leader's voters against the votes that were sent, and looks in the nodes' logs for a majority when
+an entry is first committed. It checks that the nodes commit the same entries, that those are the
+clients' writes, and that each is acknowledged only after that. It also checks the order in which
+each node applies them, and each byte of the final disks. It's proved that no run succeeds without
+that last check. The referee itself is only tested.
