@@ -54,6 +54,18 @@ fn led_by_node_0(size: Count) -> Cluster {
   cluster
 }
 
+test "a node whose call for votes was lost catches up without standing again" {
+  var cluster = led_by_node_0(3)
+  cluster.start_election(2)
+  cluster.write(0, write_at(0, 0), among: [0, 1])
+  for _ in 0..50 {
+    cluster.tick(0)
+    cluster.exchange([0, 1, 2])
+  }
+
+  expect cluster.applied[2] == [0]
+}
+
 test "a write is acknowledged once a majority has it, and not before" {
   (size, needed) = each((1, 1), (2, 2), (3, 2), (4, 3), (5, 3))
   holders = each(1..=size)

@@ -15,6 +15,7 @@ done
 
 simulate --writes 200000 --crashes 500
 simulate --nodes 301 --writes 200 --crashes 20
+simulate --nodes 1500 --lost 100 --crashes 0 --seed 4
 simulate --clients 2000 --look-behind 200 --blocks 100000 --writes 20000
 
 "$PROGRAM" > first
