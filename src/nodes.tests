@@ -237,3 +237,24 @@ test "no rule breaks, whatever the network does and whoever crashes or stands fo
     cluster.finish()
   }
 }
+
+// A large cluster's timers are long, so no node may need its own to get back in.
+test "once the network is sound, any one node's clock is enough for all to catch up" (
+  seed: u64,
+  size: ClusterSize,
+  look_behind: LookBehind,
+) {
+  var cluster = Cluster(size, look_behind), rng = random.new(seed), writes = List<Write>()
+  for _ in 0..400 { disturb(edit cluster, edit rng, edit writes) }
+  cluster.in_flight.clear()
+
+  ticking = each(0..size)
+  for _ in 0..1000 {
+    cluster.tick(ticking)
+    cluster.exchange_where(_ => true)
+  }
+
+  expect cluster.leaders() == [ticking]
+  expect cluster.referee.all_caught_up()
+  expect cluster.referee.log.size == cluster.nodes[ticking].log.size()
+}
