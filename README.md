@@ -80,8 +80,8 @@ Of each node's log and votes (src/logs.stet and src/nodes.stet):
   behind.
 - A merge leaves no holes. Wherever a log of the newest term has an entry, it takes one from such a
   log, and elsewhere it writes nothing.
-- A node never goes back a term, or changes its vote within one, and it ignores every message of an
-  earlier term.
+- A node never goes back a term, or changes its vote within one. A message of an earlier term
+  changes nothing, and gets no answer unless it's a heartbeat, whose sender is told the later term.
 
 ### How the cluster's proof is laid out
 None of this costs anything at run time.
@@ -105,7 +105,8 @@ log, record the step in its `history`.
 
 ## What's only tested
 - That leaders get elected, that writes get committed and acknowledged, and that every node catches
-  up. A run that stops making progress is reported as stuck.
+  up, even one that was cut off and has got to a later term than the leader. A run that stops making
+  progress is reported as stuck.
 - That a committed write has the bytes that its client sent.
 - That the simulator's faults happen: messages are lost, late and repeated, and a crashed node stops
   leading and does nothing until it restarts.

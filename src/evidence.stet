@@ -18,6 +18,7 @@ pub spec fn History.backs(self, message: Message) -> Bool {
     :holding(held) => every at: Position {
       if held.has(at) { @held(from, term, at) is not none }
     }
+    :outdated => true
   }
 }
 

@@ -16,6 +16,7 @@ pub type Body =
   | commit(Position)
   | heartbeat(committed: Positions)  // These two make up for any messages that were lost.
   | holding(Positions)
+  | outdated  // Answers a heartbeat of an earlier term, so that its leader steps down.
 
 // The positions below `size`, apart from a few.
 pub data Positions { size: Size, except: Set<Position> }

@@ -138,12 +138,26 @@ pub fn Node.tick(edit self) {
 
 pub fn Node.receive(edit self, message: Message) {
   proved require message.to == @id and @history.backs(message)
-  claim if message.term < old @term { identical(self, old self) }
 
-  if message.term < @term { return }
-  if message.term > @term { @enter_term(message.term) }
+  // A message of an earlier term changes nothing, and only a heartbeat gets an answer.
+  spec answer = Message { from: message.to, to: message.from, term: old @term, body: :outdated }
+  claim if message.term < old @term {
+    if message.body is :heartbeat(_) {
+      identical(self, Node { ..old self, events: old @events + [:sent(answer)] })
+    } else {
+      identical(self, old self)
+    }
+  }
 
   sender = message.from
+  if message.term < @term {
+    // This node can't follow that leader, and would be left behind for as long as it led.
+    if message.body is :heartbeat(_) { @send(sender, :outdated) }
+    return
+  }
+
+  if message.term > @term { @enter_term(message.term) }
+
   match message.body {
     :ask_vote(first_gap) => @consider_vote(sender, first_gap)
     :vote(tail) => @count_vote(sender, tail)
@@ -154,6 +168,7 @@ pub fn Node.receive(edit self, message: Message) {
     :commit(position) => if @has_leaders_log() { @commit_if_held(position) }
     :heartbeat(committed) => @answer_heartbeat(sender, committed)
     :holding(held) => @repair(sender, held)
+    :outdated => {}  // Its term is all that it has to tell.
   }
 }
 

@@ -166,7 +166,7 @@ test "a leader doesn't count what a follower said that it held in an earlier ter
   expect cluster.acknowledged == [1]
 }
 
-test "no message from an earlier term has any effect, whatever the node's role" {
+test "a message from an earlier term changes nothing, and only a heartbeat gets an answer" {
   var cluster = led_by_node_0(4)
   cluster.elect(0, among: [0, 1, 2])
   cluster.write(0, write_at(0, 0), among: [0, 1])
@@ -185,13 +185,16 @@ test "no message from an earlier term has any effect, whatever the node's role" 
     :commit(0),
     :heartbeat(first),
     :holding(first),
+    :outdated,
   ]
 
   // Node 0 leads term 2, node 1 follows it, and node 3 is a candidate in it.
   edit node = cluster.nodes[each(0, 1, 3)]
   before = (node.term, node.voted_for, node.role, node.log.tail(0))
-  node.receive(Message { from: 2, to: node.id, term: 1, body: bodies[each(0..9)] })
-  expect node.take_events() == []
+  body = bodies[each(0..bodies.size)]
+  node.receive(Message { from: 2, to: node.id, term: 1, body })
+  answer = Message { from: node.id, to: 2, term: 2, body: :outdated }
+  expect node.take_events() == if body is :heartbeat(_) { [Event.sent(answer)] } else { [] }
   expect (node.term, node.voted_for, node.role, node.log.tail(0)) == before
 }
 
