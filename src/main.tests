@@ -60,6 +60,13 @@ test "a run says when it had to mend the network" with scenarios {
   })
 }
 
+test "the totals say when the faults stopped, so that --quiet doesn't hide it" with scenarios {
+  with_tool(() => {
+    stdout = run_command("--quiet --lost 100").stdout
+    expect stdout.contains("Faults:    stopped at 10003 ms, after 10 s with no progress\n")
+  })
+}
+
 // Runs the command on a simulation that tells of one restart, and then breaks a rule, or with none,
 // gets stuck.
 fn command_that_fails(violation: Violation?) -> u8 {
