@@ -67,6 +67,34 @@ test "the totals say when the faults stopped, so that --quiet doesn't hide it" w
   })
 }
 
+fn output_of(options: Options) -> Text {
+  var output = List<u8>()
+  run(options, simulator.run, bytes => output.extend(bytes))
+  output.into_text() else panic("a report is text")
+}
+
+// Chance alone puts a count this far out less than once in ten million runs.
+fn is_about(count: Int, percent: Percent, total: Int) -> Bool {
+  (100 * count - percent * total).abs() <= 300 * (total.isqrt() + 1)
+}
+
+test "even a quiet run has the faults that were asked for, or says that they stopped" (
+  seed: u64,
+  lost: Percent,
+  late: Percent,
+  repeated: Percent,
+) {
+  output = output_of(Options { seed, writes: 200, lost, late, repeated, quiet: true })
+  if output.contains("Faults:    stopped") { return }
+
+  line = output.lines().first_where(line => line.starts_with("Messages:")) else panic("no totals")
+  [sent, were_lost, were_late, were_repeated] =
+    line.words().filter_map(word => word.to_int()) else panic("not four counts")
+  expect is_about(were_lost, lost, total: sent)
+  expect is_about(were_late, late, total: sent - were_lost)
+  expect is_about(were_repeated, repeated, total: sent - were_lost)
+}
+
 // Runs the command on a simulation that tells of one restart, and then breaks a rule, or with none,
 // gets stuck.
 fn command_that_fails(violation: Violation?) -> u8 {
