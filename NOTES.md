@@ -25,8 +25,8 @@
 - A crashed node is down for 20 to 400 ms, and any number may be down at once. It keeps its term,
   vote, log and disk, and what it knew to be committed. Leaders are likelier to crash.
 - If 10 simulated seconds pass with no write acknowledged and no node restarted, the network's faults
-  stop and the timeline says so. So even `--lost 100` ends. Such a pause on a sound network is
-  reported as stuck.
+  stop for the rest of the run, and both the timeline and the totals say so. So even `--lost 100`
+  ends. Such a pause on a sound network is reported as stuck.
 - A run ends when every write is acknowledged, every crash has happened, and every node is up and has
   caught up.
 - Overtakes are counted for each node. One is "sooner" by the time until that node had no gap before

@@ -84,8 +84,12 @@ test "even a quiet run has the faults that were asked for, or says that they sto
   late: Percent,
   repeated: Percent,
 ) {
-  output = output_of(Options { seed, writes: 200, lost, late, repeated, quiet: true })
-  if output.contains("Faults:    stopped") { return }
+  options = Options { seed, writes: 200, lost, late, repeated, quiet: true }
+  output = output_of(options)
+  has_stopped = output.contains("Faults:    stopped")
+  timeline = output_of(Options { ..options, quiet: false })
+  expect has_stopped == timeline.contains("so the network's faults stop")
+  if has_stopped { return }
 
   line = output.lines().first_where(line => line.starts_with("Messages:")) else panic("no totals")
   [sent, were_lost, were_late, were_repeated] =

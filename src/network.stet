@@ -26,6 +26,7 @@ fn arrives_before<T>(first: Arrival<T>, second: Arrival<T>) -> Bool {
 pub type Network<T> {
   pub readonly now: Millis = 0,
   pub readonly faults: Faults,
+  pub readonly mended_at: Millis? = none,
   pub readonly traffic: Traffic = Traffic {},
   rng: random.Rng,
   arrivals: Heap<Arrival<T>> = Heap(),
@@ -47,7 +48,10 @@ pub fn new<T>(faults: Faults, take rng: random.Rng) -> Network<T> {
   Network { faults, rng }
 }
 
-pub fn Network.mend(edit self) { @faults = Faults {} }
+pub fn Network.mend(edit self) {
+  @faults = Faults {}
+  @mended_at = @now
+}
 
 // Sets a timer, which no fault can affect.
 pub fn Network.schedule(edit self, delay: Millis, take item: T) {

@@ -50,7 +50,7 @@ fn numbered(one: Str, many: Str, numbers: [Size]) -> Text {
 pub fn totals(plan: Plan, outcome: Outcome) -> Text {
   traffic = outcome.traffic
   faults = "{traffic.lost} lost, {traffic.late} late, {traffic.repeated} repeated"
-  """
+  var text = """
     Writes:    {plan.writes} committed, in a run of {outcome.duration} ms
     Leaders:   {outcome.elections} elected
     Crashes:   {plan.crashes}
@@ -58,6 +58,12 @@ pub fn totals(plan: Plan, outcome: Outcome) -> Text {
     Overtakes: {describe_overtakes(plan, outcome)}
 
     """
+
+  if outcome.mended_at is some(time) {
+    text.add("Faults:    stopped at {time} ms, after {patience_ms / 1000} s with no progress\n")
+  }
+
+  text
 }
 
 fn describe_overtakes(plan: Plan, outcome: Outcome) -> Text {

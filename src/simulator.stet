@@ -40,6 +40,7 @@ pub data Outcome {
   duration: Millis,
   elections: Size,
   traffic: Traffic,
+  mended_at: Millis?,  // If the network's faults stopped, the rest of the run was without them.
   overtakes: Size,
   time_saved: Millis,  // How much longer all of those would have waited, in log order.
   disks: List<List<u8>>,
@@ -125,6 +126,7 @@ fn Simulation.finish(self) -> Outcome {
     duration: @network.now,
     elections: @elections,
     traffic: @network.traffic,
+    mended_at: @network.mended_at,
     overtakes: @tally.count,
     time_saved: @tally.time_saved,
     disks,
