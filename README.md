@@ -107,6 +107,8 @@ log, record the step in its `history`.
 - That leaders get elected, that writes get committed and acknowledged, and that every node catches
   up, even one that was cut off and has got to a later term than the leader. A run that stops making
   progress is reported as stuck.
+- That a node commits an entry without waiting for the earlier ones that it lacks. Nodes that only
+  committed in log order would meet the proofs.
 - That a committed write has the bytes that its client sent.
 - That the simulator's faults happen: messages are lost, late and repeated, and a crashed node stops
   leading and does nothing until it restarts.

@@ -86,6 +86,35 @@ test "a lost message holds up only the writes that overlap it" {
   expect cluster.applied.all(order => order == [1, 0, 2])
 }
 
+// For each write, `reaches` says which of the four followers it can get to, however often it's
+// sent.
+test "a node commits each entry that it and a majority hold, whichever others are missing" (
+  reaches: List<[Bool; 4]>,
+  loses_stored: Bool,
+  loses_commit: Bool,
+) {
+  var cluster = led_by_node_0(5)
+  for id in 0..reaches.size { cluster.submit(0, write_at(id, 0)) }
+  for _ in 0..2 {
+    cluster.tick(0)
+    cluster.exchange_where(message => match message.body {
+      :append(position, _) => reaches[position][message.to - 1]
+      :stored(_) => not loses_stored
+      :commit(_) => not loses_commit
+      else => true
+    })
+  }
+
+  for position, followers in reaches {
+    has_majority = followers.count(is_reached => is_reached) >= 2
+    expect cluster.acknowledged.has(position) == has_majority
+    for id, node in cluster.nodes {
+      holds = id == 0 or followers[id - 1]
+      expect node.replica.is_committed(position) == (holds and has_majority)
+    }
+  }
+}
+
 test "a write that's submitted again enters the log once, even under a new leader" {
   var cluster = led_by_node_0(3)
   cluster.write(0, write_at(7, 0), among: [0, 1])
