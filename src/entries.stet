@@ -31,6 +31,12 @@ pub data Entry { write: Write?, summary: List<BlockRange> }
 pub fn filler() -> Entry { Entry { write: none, summary: [] } }
 
 pub fn Entry.range(self) -> BlockRange {
+  // It has just the blocks that are written, so no write waits for one that it doesn't touch.
+  claim every block: Int {
+    result.has(block)
+      == (@write is some(write) and write.start <= block < write.start + write.blocks.size)
+  }
+
   if @write is some(write) { write.range() } else { no_blocks }
 }
 

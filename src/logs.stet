@@ -60,11 +60,7 @@ pub fn Log.store(edit self, position: Position, entry: Frozen<Entry>) {
 // Returns the entry that puts `write` at the end. Only a leader's log will do, since it has no
 // holes.
 pub fn Log.next_entry(self, write: Write, look_behind: Size) -> Entry {
-  claim result.write == write and result.summary.size == min(look_behind, @entries.size)
-  claim every distance in 1..=result.summary.size {
-    @entries[@entries.size - distance] is some(earlier)
-      and result.describes(distance) == earlier.range()
-  }
+  claim result.write == write and summarizes(result, @entries, look_behind)
 
   summary = List.filled_by(min(look_behind, @size()), back => {
     earlier = @entries[@size() - 1 - back] else panic("a leader's log has no holes")
@@ -161,6 +157,14 @@ pub fn merge(tails: [Tail], term: Term) -> Tail {
 // Gives none for a hole, and for any place outside the list.
 pub spec fn entry_in(entries: [Frozen<Entry>?], at: Int) -> Frozen<Entry>? {
   if 0 <= at < entries.size { entries[at] } else { none }
+}
+
+// The entry's summary has the ranges of the log's last `look_behind` entries, or of all that it
+// has.
+pub spec fn summarizes(entry: Entry, log: [Frozen<Entry>?], look_behind: Size) -> Bool {
+  entry.summary.size == min(look_behind, log.size) and every distance in 1..=entry.summary.size {
+    log[log.size - distance] is some(earlier) and entry.describes(distance) == earlier.range()
+  }
 }
 
 pub spec fn write_id_in(log: [Frozen<Entry>?], at: Position) -> WriteId? {

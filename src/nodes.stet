@@ -180,9 +180,10 @@ pub fn Node.submit(edit self, write: Write) {
 
   // A new write goes at the end, with the summary that the cluster asks for.
   spec end = old @log.entries.size
-  claim if succeeds and old @log.position_of(write.id) is none {
+  claim if succeeds and every at: Position { logs.write_id_in(old @log.entries, at) != write.id } {
     entry_in(@log.entries, end) is some(entry)
-      and entry.value == (old @log).next_entry(write, @config.look_behind)
+      and entry.write == write
+      and logs.summarizes(entry, old @log.entries, @config.look_behind)
   }
 
   if not @is_leader() { fail Refusal.not_leader }
