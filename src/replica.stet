@@ -37,6 +37,11 @@ pub fn Replica.is_committed(self, position: Position) -> Bool {
   position < @slots.size and @slots[position] is not :gap
 }
 
+// The tests use this to check the report against the replica itself.
+pub fn Replica.has_applied(self, position: Position) -> Bool {
+  position < @slots.size and @slots[position] is :applied(_)
+}
+
 // Returns whether the entry writes just what the entries that have overtaken it were told, or else
 // nothing. The merge sees to that, and the disk would be corrupted if it didn't.
 fn Replica.agrees_with_summaries(self, position: Position, entry: Entry) -> Bool {

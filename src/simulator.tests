@@ -1,4 +1,5 @@
 import ./logs { Tail, Term }
+import ./replica { Replica }
 import ./samples { LookBehind, write_at }
 
 const usual = Plan {
@@ -231,6 +232,54 @@ test "writes overtake, but never further than their summaries reach" (
   expect seen.is_empty() == (look_behind == 0)
   expect seen.all(overtake => overtake.position - overtake.passed[0] <= look_behind)
   expect outcome_of(plan).overtakes == seen.size
+}
+
+// Returns the positions before `end` that the node hasn't applied.
+fn unapplied_by(replica: Replica, end: Position) -> List<Position> {
+  List.filled_by(end, at => Position(at)).filter(at => not replica.has_applied(at))
+}
+
+// Looks at the replicas themselves, before and after each step. A step may apply several entries.
+test "the overtakes that are reported, and the time that they saved, are what the disks saw" (
+  seed: u64,
+  look_behind: LookBehind,
+) {
+  plan = Plan {
+    ..usual,
+    seed,
+    config: Config { ..usual.config, look_behind },
+    writes: 20,
+    faults: Faults { lost: 30 },
+  }
+
+  var before = List.filled(3, Replica(16)), ahead = List<Overtake>(), time = 0, time_saved = 0
+  ended = run_steps(plan, simulation => {
+    time_saved += ahead.size * (simulation.network.now - time)
+    time = simulation.network.now
+    for note in simulation.notes {
+      :overtook(overtake) = note else continue
+      Overtake { node: id, position, passed, .. } = overtake
+      node = simulation.nodes[id]
+      write = node.log.get(position)?.write else panic("only a write overtakes")
+      expect (overtake.write_id, overtake.range) == (write.id, write.range())
+      expect node.replica.has_applied(position) and not before[id].has_applied(position)
+      expect not passed.is_empty() and passed.all(at => not before[id].has_applied(at))
+      expect unapplied_by(node.replica, position).all(at => passed.has(at))
+      ahead.push(overtake)
+    }
+
+    ahead.retain(overtake => overtake.position > simulation.nodes[overtake.node].replica.first_gap)
+    for id, node in simulation.nodes {
+      for at in node.replica.first_gap..node.log.size() {
+        expect node.replica.has_applied(at)
+          == ahead.any(overtake => overtake.node == id and overtake.position == at)
+      }
+
+      before[id] = node.replica
+    }
+  })
+
+  expect ended.finish().time_saved == time_saved
 }
 
 test "nothing overtakes on a disk of one block, where all writes overlap" (seed: u64) {
