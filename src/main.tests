@@ -147,6 +147,29 @@ test "a stuck cluster ends the run with 1 and no final disk" with scenarios {
   })
 }
 
+fn command_that_expects(expected: Plan) -> u8 {
+  command((plan, tell) => {
+    expect plan == expected
+    simulator.run(plan, tell)
+  })
+}
+
+test "each option reaches the simulation" with scenarios {
+  sizes = "--nodes 5 --blocks 7 --look-behind 9 --writes 11 --clients 6 --crashes 4"
+  expected = Plan {
+    seed: 3,
+    config: Config { nodes: 5, blocks: 7, look_behind: 9 },
+    writes: 11,
+    clients: 6,
+    crashes: 4,
+    faults: Faults { lost: 12, late: 13, repeated: 14 },
+  }
+
+  scenarios.run(() => command_that_expects(expected), autostart: false, () => {
+    expect run_command("--seed 3 {sizes} --lost 12 --late 13 --repeated 14").exit_code == 0
+  })
+}
+
 test "an option that's out of range is refused" with scenarios {
   option = each("--nodes 0", "--blocks 0", "--clients 0", "--writes -1", "--lost 101")
   with_tool(() => {

@@ -178,11 +178,15 @@ fn saved_by(node: Node) -> Saved {
 }
 
 test "a crashed node stops leading, and stays as it was until it restarts" (seed: u64) {
-  var down = Map<NodeId, Saved>(), restarts = 0
+  var down = Map<NodeId, Saved>(), restarts = 0, was_leading = [false; 3]
   _ = run_steps(Plan { ..usual, seed, writes: 30, crashes: 8 }, simulation => {
     for note in simulation.notes {
-      if note is :crashed(id, _) { down[id] = saved_by(simulation.nodes[id]) }
+      :crashed(id, was_leader) = note else continue
+      expect was_leader == was_leading[id]
+      down[id] = saved_by(simulation.nodes[id])
     }
+
+    for id, node in simulation.nodes { was_leading[id] = node.is_leader() }
 
     for id, saved in down {
       expect not simulation.nodes[id].is_leader()
