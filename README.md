@@ -40,9 +40,11 @@ found no write.
     tmp/main --look-behind 0                         # keeps to log order, so nothing overtakes
     tmp/main --quiet --nodes 5 --writes 100000 --crashes 200
 
-It exits with 1 if a rule is broken or the cluster gets stuck, 2 for a wrong option, and 3 if its
-output is lost. A run keeps its whole log in memory: a million writes on three nodes take about 4
-seconds and 500 MB.
+It exits with 1 if a rule is broken or the cluster gets stuck, 2 for a wrong option, 3 if its report
+can't be written (101 if its help can't), and 141 if the reader goes away. A run keeps its whole log
+in memory: a million writes on three nodes take about 4 seconds and 500 MB. Summaries are meant to
+be short: with 4,000 each for `--look-behind`, `--clients` and `--writes`, and 10,000 blocks, a run
+takes about 4 seconds, and with 8,000 each about a minute.
 
 ## How it works
 - **Committing** (src/nodes.stet). The leader gives each write a place in the log, and a summary of
@@ -70,8 +72,9 @@ repeats or reorders (src/guarantees.stet):
 Of each node's disk, whatever order entries are committed in (src/replica.stet):
 - A write never goes ahead of an earlier one that shares a block with it, or of a gap beyond its
   summary, and is applied only once.
-- A gap is only ever filled by the write that the summaries described, or by nothing.
-- A committed write that has nothing to wait for is applied at once.
+- A gap that was overtaken is only ever filled by a write to just the blocks that the summaries
+  described, or by nothing.
+- Once the node has committed a write, it applies it as soon as there's nothing to wait for.
 - The disk always equals the applied writes taken in log order.
 
 Of each node's log and votes (src/logs.stet and src/nodes.stet):
