@@ -1,14 +1,11 @@
 # Notes
 
 ## Open questions about the spec
-- **Is an entry that has arrived, but isn't known to be committed, a gap?** We say yes. A later
-  leader may still replace it, so a node can't trust what it sees there. It goes by the summary.
-  The alternative is to trust a write that has arrived, though never an empty entry. With the usual
-  faults, about 1 in 6 of the writes that wait wouldn't have to. That would need a new proof.
-- **What does a crash tear?** We assume nothing: a node saves each step whole, before it sends
-  anything, and a write's blocks are saved together with the mark that it was applied. The
-  alternative is to simulate saves that a crash cuts short. The rules rely on the first half: if a
-  crash could lose an entry that a node had said it stored, a minority could commit it.
+- **What if a script's `without` names the node that leads?** We say it has no effect on that node,
+  since a leader has its own entries. The alternative is to refuse the write, but the ticket lists no
+  such refusal.
+- **What does `deliver` do for a node that's down?** We say the entry is no longer withheld, so the
+  node gets it when it restarts, if that leader still leads. The alternative is to ignore the line.
 
 ## Rules that must always hold
 1. Writes that share a block reach every disk in log order, and each reaches it once.
@@ -19,11 +16,23 @@
    position, whatever crashes, and whatever the network loses, repeats or reorders.
 5. A new leader serves only after it has merged the logs of a majority.
 6. Once caught up, every disk matches, byte for byte, the committed writes applied in order.
+7. An answered read gives each block's last acknowledged write in log order, or zeros if none.
+8. Whatever the script, no acknowledged write is dropped, and every final disk matches the
+   acknowledged writes applied in log order.
 
 ## Other rules
-- A write covers 1 to 4 whole blocks of 16 bytes, and a disk starts as zeros. A leader refuses a
-  write that runs past the end.
+- An entry that has arrived, but isn't known to be committed, is still a gap. A later leader may
+  replace it, so a node goes by the summary.
+- A crash tears nothing. A node saves each step whole, before it sends anything, and a write's
+  blocks are saved together with the mark that it was applied. It keeps its term, vote, log and disk,
+  and what it knew to be committed.
+- A write covers whole blocks of 16 bytes, and a disk starts as zeros. A leader refuses a write that
+  runs past the end.
 - A write is acknowledged when it's committed, which may be before it's applied.
+- Sizes have no limit but memory. Running out of it ends the program with 102.
+
+In a run from a seed:
+- A write covers 1 to 4 blocks.
 - A follower that hears of a commit before it has the entry learns of it again from a later
   heartbeat. Those come every 10 ms.
 - A leader steps down when a node answers its heartbeat from a later term. So a node that was cut
@@ -31,8 +40,8 @@
 - A client asks every node again after 30 ms with no answer. Its write still enters the log once.
 - A message takes 1 to 5 ms. A late one, or a repeat, takes up to 300 ms. Clients' messages meet the
   same faults as the nodes'.
-- A crashed node is down for 20 to 400 ms, and any number may be down at once. It keeps its term,
-  vote, log and disk, and what it knew to be committed. Leaders are likelier to crash.
+- A crashed node is down for 20 to 400 ms, and any number may be down at once. Leaders are likelier
+  to crash.
 - If 10 simulated seconds pass with no write acknowledged and no node restarted, the network's faults
   stop for the rest of the run, and both the timeline and the totals say so. So even `--lost 100`
   ends. Such a pause on a sound network is reported as stuck.
@@ -40,4 +49,14 @@
   caught up.
 - Overtakes are counted for each node. One is "sooner" by the time until that node had no gap before
   it. `--look-behind` changes only when writes are applied, and not when they're committed.
-- Sizes have no limit but memory. Running out of it ends the program with 102.
+
+In a script:
+- Spaces and tabs separate words, and may come before a command or a `#`. A comment takes a whole
+  line. Lines may end in CR LF, and a byte-order mark is skipped.
+- Numbers are plain digits, a range can't run backward, and XX is two hex digits in either case.
+- Only a leader sends entries. While nobody leads, neither `deliver` nor `restart` brings a node any.
+- A leader that has lost its majority still leads and takes writes. One that crashes doesn't lead
+  when it restarts.
+- The next term is the one after the latest that any node has reached, even for a node that was down
+  and missed some. `elect` may name the node that already leads.
+- A node that's down still counts toward the majority for an entry that it stored under this leader.
