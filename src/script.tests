@@ -1,0 +1,55 @@
+const config = Config { nodes: 3, blocks: 10, look_behind: 4 }
+
+fn commands_in(file: [u8]) -> List<Command> { parse(file, config).map(line => line.command) }
+
+fn blocks(first: Int, last: Int) -> BlockRange { BlockRange { start: first, end: last + 1 } }
+
+expect commands_in("write 3 0f") == [:write(blocks(3, 3), 0x0f, [])]
+expect commands_in("write 0-9 Aa without 2 1") == [:write(blocks(0, 9), 0xaa, [2, 1])]
+expect commands_in("deliver 70 2") == [:deliver(70, 2)]
+expect commands_in("crash 0\nrestart 1\nelect 2\n") == [:crash(0), :restart(1), :elect(2)]
+expect commands_in("read 2 4-4") == [:read(2, blocks(4, 4))]
+expect commands_in("deliver 99999999999999999999999 2") == []
+
+test "blank lines and comments are skipped, but counted" {
+  file = concat([byte_order_mark, "# Caf", [0xe9], "\r\n\r\n \t\n  #crash 9\n\tcrash  1 \r\n"])
+  expect parse(file, config) == [Line { number: 5, command: :crash(1) }]
+}
+
+const bad_lines: List<(Text, Mistake)> = [
+  ("Write 0 aa", :unknown_command),
+  ("write 0", :bad_write),
+  ("write 0 aa without", :bad_write),
+  ("write 0 aa except 1", :bad_write),
+  ("write 0 aa # A comment takes a whole line.", :bad_write),
+  ("write 0 a", :bad_byte),
+  ("write 0 aabb", :bad_byte),
+  ("write 0 +a", :bad_byte),
+  ("write 4-3 aa", :backward_range),
+  ("write 3- aa", :bad_number),
+  ("write -3 aa", :bad_number),
+  ("write 1-2-3 aa", :bad_number),
+  ("write 9-10 aa", :no_such_block),
+  ("write 0 aa without 1 3", :no_such_node),
+  ("deliver 0", :bad_deliver),
+  ("deliver -1 0", :bad_number),
+  ("deliver 99999999999999999999999 3", :no_such_node),
+  ("crash", :not_one_node),
+  ("restart 1 2", :not_one_node),
+  ("elect +1", :bad_number),
+  ("elect 99999999999999999999999", :no_such_node),
+  ("read 0", :bad_read),
+  ("read 3 0", :no_such_node),
+  ("read 0 10", :no_such_block),
+]
+
+test "the first bad line is named, with its mistake" {
+  (text, mistake) = bad_lines[each(0..bad_lines.size)]
+  file = "crash 0\n\n{text}\nnonsense\n"
+  expect parse(file, config) fails BadLine { number: 3, mistake: found } and found == mistake
+}
+
+test "any bytes are either read or refused" (name: u8, rest: List<u8>) {
+  names = ["", "write ", "write 0 aa without ", "deliver ", "crash ", "read 0 "]
+  _ = parse(concat([names[name % 6], rest]), config) catch _ { return }
+}
