@@ -1,0 +1,56 @@
+// The network of a script. It carries messages in the order that they were sent, and has no faults
+// but the script's.
+//
+// A message that can't get through waits here until it can. That does what the leader would do by
+// sending it again, without a heartbeat after each line, which takes as long as a node's backlog.
+import ./entries { Position }
+import ./messages { Message, NodeId }
+
+pub type Obstacle = down(NodeId) | withheld(Position, from: NodeId)
+
+pub type Relay {
+  in_flight: Deque<Message> = Deque(),
+  waiting: Map<Obstacle, List<Message>> = Map(),  // Each obstacle, and what waits behind it.
+}
+
+pub fn Relay.new() -> Relay { Relay {} }
+
+pub fn Relay.is_down(self, node: NodeId) -> Bool { @waiting.has(:down(node)) }
+
+pub fn Relay.raise(edit self, obstacle: Obstacle) {
+  if not @waiting.has(obstacle) { @waiting[obstacle] = [] }
+}
+
+pub fn Relay.lift(edit self, obstacle: Obstacle) {
+  freed = @waiting.swap_remove(obstacle) else return
+  for message in take freed { @in_flight.push_back(message) }
+}
+
+// Call this when a leader goes. Nobody would send its messages again, and no entry is withheld from
+// a node that joins the next one.
+pub fn Relay.lose_waiting(edit self) {
+  @waiting.retain((obstacle, _) => obstacle is :down(_))
+  for _, edit held in @waiting { held.clear() }
+}
+
+pub fn Relay.send(edit self, take message: Message) { @in_flight.push_back(message) }
+
+// Returns the next message that gets through.
+pub fn Relay.next(edit self) -> Message? {
+  loop {
+    message = try @in_flight.pop_front()
+    obstacle = @obstacle_to(message) else return message
+    @waiting.get_or_insert(obstacle, []).push(message)
+  }
+}
+
+// A commit waits behind its entry, since a node that lacks the entry would ignore it.
+fn Relay.obstacle_to(self, message: Message) -> Obstacle? {
+  if @is_down(message.to) { return :down(message.to) }
+  if message.body is :append(position, _) | :commit(position)
+      and @waiting.has(:withheld(position, from: message.to)) {
+    return :withheld(position, from: message.to)
+  }
+
+  none
+}

@@ -1,0 +1,52 @@
+import ./entries { filler }
+
+fn append(position: Position, to: NodeId) -> Message {
+  Message { from: 0, to, term: 1, body: :append(position, Frozen.of(filler())) }
+}
+
+fn commit(position: Position, to: NodeId) -> Message {
+  Message { from: 0, to, term: 1, body: :commit(position) }
+}
+
+// Sends these messages, and returns all that then get through.
+fn Relay.carry(edit self, sent: [Message]) -> List<Message> {
+  for message in sent { @send(message) }
+  var arrived = List<Message>()
+  while @next() is some(message) { arrived.push(message) }
+  arrived
+}
+
+test "a withheld entry and its commit wait, in order, and nothing else does" {
+  var relay = Relay()
+  relay.raise(:withheld(0, from: 2))
+  others = [append(0, to: 1), append(1, to: 2), commit(1, to: 2)]
+  expect relay.carry([append(0, to: 2), commit(0, to: 2)]) == []
+  expect relay.carry(others) == others
+
+  relay.raise(:withheld(0, from: 2))
+  relay.lift(:withheld(0, from: 2))
+  expect relay.carry([]) == [append(0, to: 2), commit(0, to: 2)]
+}
+
+test "a message has to get past both obstacles, whichever is lifted first" {
+  obstacles: List<Obstacle> = [:down(2), :withheld(0, from: 2)]
+  first = each(0, 1)
+  var relay = Relay()
+  for obstacle in obstacles { relay.raise(obstacle) }
+  expect relay.carry([append(0, to: 2)]) == []
+  relay.lift(obstacles[first])
+  expect relay.carry([]) == []
+  relay.lift(obstacles[1 - first])
+  expect relay.carry([]) == [append(0, to: 2)]
+}
+
+test "when a leader goes, its messages are lost and nothing is withheld, but nodes stay down" {
+  var relay = Relay()
+  relay.raise(:down(1))
+  relay.raise(:withheld(0, from: 2))
+  expect relay.carry([append(0, to: 1), append(0, to: 2)]) == []
+  relay.lose_waiting()
+  expect relay.is_down(1)
+  relay.lift(:down(1))
+  expect relay.carry([commit(0, to: 2)]) == [commit(0, to: 2)]
+}
