@@ -247,9 +247,13 @@ fn Node.put_off_election(edit self) {
   @ticks_to_election = min_election_ticks + @rng.below(min_election_ticks + 2 * @config.nodes)
 }
 
+pub fn Node.start_election(edit self) { @stand_in(@term + 1) }
+
 // Any node may stand, however little its log has, since the merge gives it the rest.
-pub fn Node.start_election(edit self) {
-  @enter_term(@term + 1)
+pub fn Node.stand_in(edit self, term: Term) {
+  require term > @term
+
+  @enter_term(term)
   @vote_for(@id)
   @role = :candidate(Map())
   @put_off_election()

@@ -26,6 +26,10 @@ pub fn Relay.lift(edit self, obstacle: Obstacle) {
   for message in take freed { @in_flight.push_back(message) }
 }
 
+pub fn Relay.lift_all(edit self) {
+  for obstacle in @waiting.keys() { @lift(obstacle) }
+}
+
 // Call this when a leader goes. Nobody would send its messages again, and no entry is withheld from
 // a node that joins the next one.
 pub fn Relay.lose_waiting(edit self) {

@@ -3,6 +3,7 @@ import codec
 import ./entries { BlockRange, block_bytes }
 import ./network { Millis }
 import ./overtakes { Overtake }
+import ./player { Refusal, Remark, Step }
 import ./referee { Violation }
 import ./simulator { Note, Outcome, Plan, patience_ms }
 
@@ -16,6 +17,27 @@ pub fn heading(plan: Plan) -> Text {
 
 pub fn timeline_row(time: Millis, note: Note) -> Text {
   "{"{time}".pad_start(6)} ms  {describe_note(note)}\n"
+}
+
+pub fn script_row(step: Step, remark: Remark) -> Text {
+  "{if step is :line(number) { "line {number}" } else { "end" }}: {describe_remark(remark)}\n"
+}
+
+fn describe_remark(remark: Remark) -> Text {
+  match remark {
+    :noted(note) => describe_note(note)
+    :refused(refusal) => "refused: {describe_refusal(refusal)}"
+    :entered(write_id, position) => "write {write_id} is entry {position}"
+    :decided(write_id, fate) => "write {write_id} is {fate.name}"
+  }
+}
+
+fn describe_refusal(refusal: Refusal) -> Text {
+  match refusal {
+    :down(node) => "node {node} is down"
+    :no_leader => "no leader"
+    :no_majority => "no majority"
+  }
 }
 
 fn describe_note(note: Note) -> Text {

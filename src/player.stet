@@ -1,0 +1,246 @@
+// Plays a script on a cluster, with the referee watching. Nothing happens unless a line asks for
+// it, and after each line, messages flow until nothing more can change.
+import random
+import ./entries { BlockRange, Position, Write, WriteId, block_bytes }
+import ./history { History }
+import ./logs { Term }
+import ./messages { NodeId }
+import ./nodes { Config, Node }
+import ./referee { Referee }
+import ./relay { Relay }
+import ./script { Command, Line }
+import ./simulator { Note, Stuck }
+
+pub type Step = line(number: Size) | end
+
+pub type Refusal = down(NodeId) | no_leader | no_majority
+
+pub type Fate = acknowledged | dropped
+
+// Something that a step did.
+pub type Remark =
+  | noted(Note)
+  | refused(Refusal)
+  | entered(WriteId, Position)
+  | decided(WriteId, Fate)
+
+pub data FinalDisk { bytes: List<u8>, last_writes: List<WriteId?> }  // The writes are by block.
+
+type Player {
+  config: Config,
+  nodes: List<Node>,
+  relay: Relay = Relay(),
+  referee: Referee,
+  next_write: WriteId = 0,
+  undecided: Set<WriteId> = Set(),
+  acknowledged: Set<WriteId> = Set(),
+
+  // What the current step has done so far.
+  remarks: List<Remark> = [],
+  fates: List<(WriteId, Fate)> = [],
+
+  history: ProofOnly<History>,
+}
+
+// Passes each remark to `tell` as its step ends. Fails if a rule is broken, or the cluster is
+// stuck.
+pub fn play<E>(config: Config, lines: [Line], tell: fn(Step, Remark) fails E) -> FinalDisk {
+  var player = Player(config)
+  player.start()
+  for line in lines {
+    player.obey(line.command) catch Refusal(reason) { player.remarks.push(:refused(reason)) }
+    for remark in player.end_step() { tell(:line(line.number), remark) }
+  }
+
+  player.mend()
+  for remark in player.end_step() { tell(:end, remark) }
+  player.finish()
+}
+
+// The nodes' generators only set their election timers, which never run here.
+fn Player.new(config: Config) -> Player {
+  Player {
+    config,
+    nodes: List.filled_by(config.nodes, id => Node(id, config, random.new(0))),
+    referee: Referee(config),
+    history: proof_only(history.start(config.nodes)),
+  }
+}
+
+// The first election is a real one, but goes unreported.
+fn Player.start(edit self) {
+  @hold_election(0)
+  _ = @end_step()
+}
+
+fn Player.mend(edit self) {
+  for id in 0..@nodes.size { @restart(id) }
+  @relay.lift_all()
+  if @leader() is none { @hold_election(0) }
+}
+
+fn Player.finish(self) -> FinalDisk {
+  if not (@undecided.is_empty() and @referee.all_caught_up()) { fail Stuck {} }
+  disks = @nodes.map(node => node.replica.bytes())
+  @referee.check_disks(disks)
+  FinalDisk {
+    bytes: disks[0],
+    last_writes: List.filled_by(@config.blocks, block => @referee.last_write_to(0, block)),
+  }
+}
+
+// Commands
+
+fn Player.obey(edit self, command: Command) {
+  match command {
+    :write(range, byte, without) => @write(range, byte, without)
+    :deliver(position, id) => @relay.lift(:withheld(position, from: id))
+    :crash(id) => @crash(id)
+    :restart(id) => @restart(id)
+    :elect(id) => @elect(id)
+    :read(_, _) => panic("reads aren't played yet")
+  }
+}
+
+fn Player.write(edit self, range: BlockRange, byte: u8, without: [NodeId]) {
+  blocks = List.filled(range.end - range.start, [byte; block_bytes])
+  write = Write { id: @next_write, start: range.start, blocks }
+  @next_write += 1
+  leader = @leader() else fail Refusal.no_leader
+  position = @nodes[leader].log.size()
+  @remarks.push(:entered(write.id, position))
+
+  // A node that has yet to join this leader will get the entry with the rest of the log.
+  for id in without {
+    if @nodes[id].log.term == @nodes[leader].term { @relay.raise(:withheld(position, from: id)) }
+  }
+
+  @submit(leader, write)
+}
+
+fn Player.crash(edit self, id: NodeId) {
+  if @relay.is_down(id) { return }
+  was_leader = @nodes[id].is_leader()
+  if was_leader { @relay.lose_waiting() }
+  @remarks.push(:noted(:crashed(id, was_leader)))
+  @nodes[id].crash()
+  @relay.raise(:down(id))
+}
+
+fn Player.restart(edit self, id: NodeId) {
+  if not @relay.is_down(id) { return }
+  @remarks.push(:noted(:restarted(id)))
+  @relay.lift(:down(id))
+}
+
+fn Player.elect(edit self, id: NodeId) {
+  if @relay.is_down(id) { fail Refusal.down(id) }
+  if not @is_majority_up() { fail Refusal.no_majority }
+  @hold_election(id)
+}
+
+fn Player.is_majority_up(self) -> Bool {
+  @config.is_majority(@nodes.count(node => not @relay.is_down(node.id)))
+}
+
+fn Player.latest_term(self) -> Term {
+  @nodes.map(node => node.term).max() else panic("a cluster has nodes")
+}
+
+fn Player.leader(self) -> NodeId? {
+  term = @latest_term()
+  @nodes.find_where(node => node.is_leader() and node.term == term)
+}
+
+// Nodes
+
+fn Player.submit(edit self, leader: NodeId, write: Write) {
+  @referee.note_submitted(write)
+  @undecided.add(write.id)
+  @nodes[leader].witness(@history)
+  @nodes[leader].submit(write) catch _ { panic("a leader takes any write that fits the disk") }
+  @history = @nodes[leader].history
+  @handle_events(leader)
+}
+
+// A candidate asks the nodes in order, and their votes come back in order. So it merges the logs of
+// the lowest-numbered ones that are up.
+fn Player.hold_election(edit self, id: NodeId) {
+  @relay.lose_waiting()
+  term = @latest_term() + 1
+  @nodes[id].witness(@history)
+  @nodes[id].stand_in(term)
+  @history = @nodes[id].history
+  @handle_events(id)
+}
+
+// A node that has just joined a leader only learns what's committed from the next heartbeat.
+fn Player.settle(edit self) {
+  while @deliver_all() {
+    leader = @leader() else panic("a node has just joined a leader")
+    @tick(leader)
+  }
+}
+
+// Delivers messages until there are none that can get through. Returns whether any node joined a
+// leader.
+fn Player.deliver_all(edit self) -> Bool {
+  var has_joined = false
+  while @relay.next() is some(message) {
+    if message.body is :adopt(_, _) { has_joined = true }
+    @nodes[message.to].witness(@history)
+    @nodes[message.to].receive(message)
+    @history = @nodes[message.to].history
+    @handle_events(message.to)
+  }
+
+  has_joined
+}
+
+fn Player.tick(edit self, id: NodeId) {
+  @nodes[id].witness(@history)
+  @nodes[id].tick()
+  @history = @nodes[id].history
+  @handle_events(id)
+}
+
+fn Player.handle_events(edit self, id: NodeId) {
+  for event in @nodes[id].take_events() {
+    @referee.watch(@nodes, id, event)
+    match event {
+      :sent(message) => @relay.send(message)
+      :acknowledged(write_id) => @note_acknowledged(write_id)
+      :elected(election) => {
+        @remarks.push(:noted(:elected(id, election)))
+        @note_dropped(id)
+      }
+      :committed(_, _) | :applied(_) => {}
+    }
+  }
+}
+
+// What a step changed
+
+// A new leader acknowledges again any write that it didn't know to be committed.
+fn Player.note_acknowledged(edit self, write_id: WriteId) {
+  @undecided.swap_remove(write_id)
+  if @acknowledged.add(write_id) { @fates.push((write_id, :acknowledged)) }
+}
+
+// A majority joins the new leader within this step, so no later merge can bring these writes back.
+fn Player.note_dropped(edit self, leader: NodeId) {
+  for write_id in @undecided.filter(id => @nodes[leader].log.position_of(id) is none) {
+    @undecided.swap_remove(write_id)
+    @fates.push((write_id, :dropped))
+  }
+}
+
+// Lets the cluster settle, and returns the step's own remarks, and then those on what it changed.
+fn Player.end_step(edit self) -> List<Remark> {
+  @settle()
+  for (write_id, fate) in replace(edit @fates, []).sorted_by(decided => decided.0) {
+    @remarks.push(:decided(write_id, fate))
+  }
+
+  replace(edit @remarks, [])
+}

@@ -1,0 +1,70 @@
+import ./nodes { Count }
+import ./report
+
+// Returns the rows that a script prints for one step, such as "line 2" or "end".
+fn rows_for(step: Str, commands: [Str], nodes: Count = 3, look_behind: Size = 4) -> List<Text> {
+  config = Config { nodes, blocks: 6, look_behind }
+  var rows = List<Text>()
+  _ = play(config, script.parse(commands.join("\n"), config), (at, remark) => {
+    if report.script_row(at, remark).strip_prefix("{step}: ") is some(row) { rows.push(row.trim()) }
+  })
+
+  rows
+}
+
+test "a write is acknowledged once a majority has it, counting a node that has since crashed" {
+  commands = ["write 0 aa without 2 3 4", "crash 1", "deliver 0 2"]
+  expect rows_for("line 1", commands, nodes: 5) == ["write 0 is entry 0"]
+  expect rows_for("line 3", commands, nodes: 5) == ["write 0 is acknowledged"]
+  expect rows_for("end", commands, nodes: 5) == ["node 1 restarts"]
+}
+
+test "a leader can't miss its own entry" {
+  expect rows_for("line 1", ["write 0 aa without 0"], nodes: each(1, 2, 3))
+    == ["write 0 is entry 0", "write 0 is acknowledged"]
+}
+
+test "an entry is still withheld after a restart, unless it was delivered in the meantime" {
+  commands = ["write 0 aa without 1 2", "write 0 bb without 1 2", "crash 1", "deliver 0 1"]
+  expect rows_for("line 4", commands + ["restart 1"]) == []
+  expect rows_for("line 5", commands + ["restart 1"])
+    == ["node 1 restarts", "write 0 is acknowledged"]
+}
+
+test "nothing is delivered once its leader has crashed, even if that node restarts" {
+  commands = ["write 0 aa without 1 2", "crash 0", "restart 0", "deliver 0 1", "write 1 bb"]
+  expect rows_for("line 4", commands) == []
+  expect rows_for("line 5", commands) == ["refused: no leader"]
+  expect rows_for("line 7", commands + ["crash 0", "elect 1"]) == [
+    "node 1 leads term 2, after merging the logs of nodes 1, 2 (0 recovered, 0 left empty)",
+    "write 0 is dropped",
+  ]
+}
+
+test "a merge takes just enough of the lowest-numbered nodes that are up" {
+  commands = ["write 0 aa without 1 2 4", "write 1 bb without 1 3 4", "crash 0", "elect 4"]
+  expect rows_for("line 4", commands, nodes: 5) == [
+    "node 4 leads term 2, after merging the logs of nodes 1, 2, 4 (1 recovered, 1 left empty)",
+    "write 0 is dropped",
+    "write 1 is acknowledged",
+  ]
+}
+
+test "a node that missed some terms is elected for the one after the latest" {
+  commands = ["crash 2", "elect 1", "elect 1", "crash 1", "restart 2", "elect 2"]
+  expect rows_for("line 6", commands)
+    == ["node 2 leads term 4, after merging the logs of nodes 0, 2 (0 recovered, 0 left empty)"]
+}
+
+test "a write is acknowledged once, though a new leader commits it again" {
+  expect rows_for("line 2", ["write 0 aa without 2", "elect 2"])
+    == ["node 2 leads term 2, after merging the logs of nodes 0, 2 (1 recovered, 0 left empty)"]
+}
+
+test "a refused election changes nothing" {
+  commands = ["crash 1", "crash 2", "elect 1", "elect 0", "write 0 aa"]
+  expect rows_for("line 3", commands) == ["refused: node 1 is down"]
+  expect rows_for("line 4", commands) == ["refused: no majority"]
+  expect rows_for("end", commands)
+    == ["node 1 restarts", "node 2 restarts", "write 0 is acknowledged"]
+}
