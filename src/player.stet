@@ -6,8 +6,10 @@ import ./history { History }
 import ./logs { Term }
 import ./messages { NodeId }
 import ./nodes { Config, Node }
+import ./overtakes { Overtake }
 import ./referee { Referee }
 import ./relay { Relay }
+import ./replica { Holdup }
 import ./script { Command, Line }
 import ./simulator { Note, Stuck }
 
@@ -23,6 +25,7 @@ pub type Remark =
   | refused(Refusal)
   | entered(WriteId, Position)
   | decided(WriteId, Fate)
+  | held_back(NodeId, Position, Holdup)
 
 pub data FinalDisk { bytes: List<u8>, last_writes: List<WriteId?> }  // The writes are by block.
 
@@ -34,10 +37,12 @@ type Player {
   next_write: WriteId = 0,
   undecided: Set<WriteId> = Set(),
   acknowledged: Set<WriteId> = Set(),
+  held_back: Set<(NodeId, Position)> = Set(),
 
   // What the current step has done so far.
   remarks: List<Remark> = [],
   fates: List<(WriteId, Fate)> = [],
+  advanced: Set<(NodeId, Position)> = Set(),  // The entries that nodes have committed or applied.
 
   history: ProofOnly<History>,
 }
@@ -214,7 +219,7 @@ fn Player.handle_events(edit self, id: NodeId) {
         @remarks.push(:noted(:elected(id, election)))
         @note_dropped(id)
       }
-      :committed(_, _) | :applied(_) => {}
+      :committed(position, _) | :applied(position) => _ = @advanced.add((id, position))
     }
   }
 }
@@ -235,11 +240,30 @@ fn Player.note_dropped(edit self, leader: NodeId) {
   }
 }
 
+fn Player.note_advance(edit self, id: NodeId, position: Position) {
+  write = @referee.log[position]?.write else return
+  if @nodes[id].replica.holdup(position) is some(holdup) {
+    @held_back.add((id, position))
+    @remarks.push(:held_back(id, position, holdup))
+    return
+  }
+
+  passed = @referee.unapplied_before(id, position)
+  if @held_back.swap_remove((id, position)) or not passed.is_empty() {
+    overtake = Overtake { node: id, position, write_id: write.id, range: write.range(), passed }
+    @remarks.push(:noted(:overtook(overtake)))
+  }
+}
+
 // Lets the cluster settle, and returns the step's own remarks, and then those on what it changed.
 fn Player.end_step(edit self) -> List<Remark> {
   @settle()
   for (write_id, fate) in replace(edit @fates, []).sorted_by(decided => decided.0) {
     @remarks.push(:decided(write_id, fate))
+  }
+
+  for (id, position) in replace(edit @advanced, Set()).keys().sorted() {
+    @note_advance(id, position)
   }
 
   replace(edit @remarks, [])

@@ -68,3 +68,42 @@ test "a refused election changes nothing" {
   expect rows_for("end", commands)
     == ["node 1 restarts", "node 2 restarts", "write 0 is acknowledged"]
 }
+
+test "a write is held back once, by the earliest entry that it waits for" {
+  commands = ["write 0 11 without 2", "write 0-1 22", "write 1 33", "write 5 44", "deliver 0 2"]
+  expect rows_for("line 2", commands, look_behind: 2)[2..]
+    == ["node 2 holds back entry 1: entry 0 overlaps it"]
+  expect rows_for("line 3", commands, look_behind: 2)[2..]
+    == ["node 2 holds back entry 2: entry 1 overlaps it"]
+  expect rows_for("line 4", commands, look_behind: 2)[2..]
+    == ["node 2 holds back entry 3: entry 0 is beyond its summary"]
+  expect rows_for("line 5", commands, look_behind: 2) == [
+    "node 2 applies entry 1 (write 1, blocks 0-1)",
+    "node 2 applies entry 2 (write 2, block 1)",
+    "node 2 applies entry 3 (write 3, block 5)",
+  ]
+}
+
+test "what a node holds back and applies is listed by entry, as things stand once settled" {
+  commands = ["crash 2", "write 0 11 without 2", "write 1 22", "write 0 33", "write 2 44"]
+  expect rows_for("line 6", commands + ["restart 2"]) == [
+    "node 2 restarts",
+    "node 2 applies entry 1 (write 1, block 1) ahead of entry 0",
+    "node 2 holds back entry 2: entry 0 overlaps it",
+    "node 2 applies entry 3 (write 3, block 2) ahead of entries 0, 2",
+  ]
+
+  expect rows_for("end", commands) == ["node 2 restarts"]
+}
+
+test "a write that waited for a dropped one is applied after the merge" {
+  commands = ["write 0 11 without 1 2", "write 0 22", "crash 0", "elect 1"]
+  expect rows_for("line 4", commands)[1..] == [
+    "write 0 is dropped",
+    "node 1 applies entry 1 (write 1, block 0)",
+    "node 2 applies entry 1 (write 1, block 0)",
+  ]
+
+  expect rows_for("end", commands)
+    == ["node 0 restarts", "node 0 applies entry 1 (write 1, block 0)"]
+}

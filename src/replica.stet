@@ -37,9 +37,25 @@ pub fn Replica.is_committed(self, position: Position) -> Bool {
   position < @slots.size and @slots[position] is not :gap
 }
 
-// The tests use this to check the report against the replica itself.
 pub fn Replica.has_applied(self, position: Position) -> Bool {
   position < @slots.size and @slots[position] is :applied(_)
+}
+
+// An earlier entry that a committed one has to wait for. Unless it's a gap beyond that one's
+// summary, the two overlap.
+pub data Holdup { position: Position, is_beyond_summary: Bool }
+
+// Returns the earliest entry that holds up the one at `position`, or none if that isn't waiting.
+pub fn Replica.holdup(self, position: Position) -> Holdup? {
+  some(:waiting(entry)) = @slots.get(position) else return none
+  for earlier in @first_gap..position {
+    distance = position - earlier
+    if holds_up(@slots[earlier], distance, entry) {
+      return Holdup { position: earlier, is_beyond_summary: entry.describes(distance) is none }
+    }
+  }
+
+  panic("an entry only waits for a reason")
 }
 
 // Returns whether the entry writes just what the entries that have overtaken it were told, or else

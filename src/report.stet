@@ -29,6 +29,10 @@ fn describe_remark(remark: Remark) -> Text {
     :refused(refusal) => "refused: {describe_refusal(refusal)}"
     :entered(write_id, position) => "write {write_id} is entry {position}"
     :decided(write_id, fate) => "write {write_id} is {fate.name}"
+    :held_back(node, position, holdup) => {
+      reason = if holdup.is_beyond_summary { "is beyond its summary" } else { "overlaps it" }
+      "node {node} holds back entry {position}: entry {holdup.position} {reason}"
+    }
   }
 }
 
@@ -56,8 +60,9 @@ fn describe_note(note: Note) -> Text {
 
 fn describe_overtake(overtake: Overtake) -> Text {
   write = "write {overtake.write_id}, {describe_range(overtake.range)}"
-  passed = numbered("entry", "entries", overtake.passed)
-  "node {overtake.node} applies entry {overtake.position} ({write}) ahead of {passed}"
+  applies = "node {overtake.node} applies entry {overtake.position} ({write})"
+  if overtake.passed.is_empty() { return applies }
+  "{applies} ahead of {numbered("entry", "entries", overtake.passed)}"
 }
 
 fn describe_range(range: BlockRange) -> Text {
