@@ -7,6 +7,7 @@ import ./logs { Term }
 import ./messages { NodeId }
 import ./nodes { Config, Node }
 import ./overtakes { Overtake }
+import ./reads { Answer }
 import ./referee { Referee }
 import ./relay { Relay }
 import ./replica { Holdup }
@@ -24,6 +25,7 @@ pub type Remark =
   | noted(Note)
   | refused(Refusal)
   | entered(WriteId, Position)
+  | answered(NodeId, BlockRange, Answer)
   | decided(WriteId, Fate)
   | held_back(NodeId, Position, Holdup)
 
@@ -103,7 +105,7 @@ fn Player.obey(edit self, command: Command) {
     :crash(id) => @crash(id)
     :restart(id) => @restart(id)
     :elect(id) => @elect(id)
-    :read(_, _) => panic("reads aren't played yet")
+    :read(id, range) => @read(id, range)
   }
 }
 
@@ -142,6 +144,13 @@ fn Player.elect(edit self, id: NodeId) {
   if @relay.is_down(id) { fail Refusal.down(id) }
   if not @is_majority_up() { fail Refusal.no_majority }
   @hold_election(id)
+}
+
+fn Player.read(edit self, id: NodeId, range: BlockRange) {
+  if @relay.is_down(id) { fail Refusal.down(id) }
+  leader = @leader() else fail Refusal.no_leader
+  if not @is_majority_up() { fail Refusal.no_majority }
+  @remarks.push(:answered(id, range, reads.answer(@nodes[id].replica, @nodes[leader].log, range)))
 }
 
 fn Player.is_majority_up(self) -> Bool {

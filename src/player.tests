@@ -107,3 +107,29 @@ test "a write that waited for a dropped one is applied after the merge" {
   expect rows_for("end", commands)
     == ["node 0 restarts", "node 0 applies entry 1 (write 1, block 0)"]
 }
+
+test "a read is stopped by an entry that the node has never heard of, or that isn't committed" {
+  without = each("2", "1 2")
+  commands = ["write 1 11", "write 1-2 22 without {without}", "read 2 0-1", "read 2 3-5"]
+  expect rows_for("line 3", commands) == ["node 2 can't read blocks 0-1: entry 1 isn't applied"]
+  expect rows_for("line 4", commands) == ["node 2 reads blocks 3-5: 00 00 00"]
+}
+
+test "a read names the earliest entry that writes its blocks, and not the gap that it waits for" {
+  commands = ["write 0 11 without 2", "write 2 22", "write 1 33", "read 2 1-2", "read 2 3"]
+  expect rows_for("line 4", commands, look_behind: 0)
+    == ["node 2 can't read blocks 1-2: entry 1 isn't applied"]
+  expect rows_for("line 5", commands, look_behind: 0) == ["node 2 reads block 3: 00"]
+}
+
+test "a dropped write neither stops a read nor shows in it" {
+  commands = ["write 0 11", "write 0 22 without 1 2", "crash 0", "elect 2", "restart 0", "read 0 0"]
+  expect rows_for("line 6", commands) == ["node 0 reads block 0: 11"]
+}
+
+test "a refused read gives the first reason that fits" {
+  commands = ["crash 0", "crash 1", "read 1 0", "read 2 0"]
+  expect rows_for("line 3", commands) == ["refused: node 1 is down"]
+  expect rows_for("line 4", commands) == ["refused: no leader"]
+  expect rows_for("line 3", ["crash 1", "crash 2", "read 0 0"]) == ["refused: no majority"]
+}

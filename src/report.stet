@@ -28,6 +28,12 @@ fn describe_remark(remark: Remark) -> Text {
     :noted(note) => describe_note(note)
     :refused(refusal) => "refused: {describe_refusal(refusal)}"
     :entered(write_id, position) => "write {write_id} is entry {position}"
+    :answered(node, range, :served(blocks)) => {
+      bytes = blocks.map(block => codec.hex(block[..1]))  // A script fills a block with one byte.
+      "node {node} reads {describe_range(range)}: {bytes.join(" ")}"
+    }
+    :answered(node, range, :unapplied(position)) =>
+      "node {node} can't read {describe_range(range)}: entry {position} isn't applied"
     :decided(write_id, fate) => "write {write_id} is {fate.name}"
     :held_back(node, position, holdup) => {
       reason = if holdup.is_beyond_summary { "is beyond its summary" } else { "overlaps it" }
