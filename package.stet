@@ -1,5 +1,6 @@
 stet 55 sha384:26ddffcae810c9e652173bd82c143449b901fbec22662ef3d37be99e9c436ea6b13803723d2f2c6d0cbd96cded67af8a
 
-// The program only prints. It reaches no file, host or other program.
+// The program only reads its script, and prints. It reaches no other file, host or program.
 limits src/main.stet
+  may read $--script
   may run nothing

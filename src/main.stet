@@ -1,11 +1,14 @@
-// The command: runs one simulation, and prints what happened and the final disk.
+// The command: runs one simulation or plays one script, and prints what happened and the final
+// disk.
 import cli
 import io
 import system
 import ./network { Faults, Millis, Percent }
 import ./nodes { Config, Count }
+import ./player
 import ./referee { Violation }
 import ./report
+import ./script { BadLine }
 import ./simulator { Note, Outcome, Plan, Stuck }
 
 // Simulates a replicated disk that commits and applies writes around gaps in its log.
@@ -21,6 +24,7 @@ data Options {
   late: Percent = 5,      // messages that are held up for as long as 300 ms
   repeated: Percent = 2,  // messages that arrive twice
   quiet: Bool,            // print only the totals and the final disk
+  script: cli.File?,      // play this file's commands; takes only --nodes, --blocks, --look-behind
 }
 
 Options is cli.Cli {
@@ -30,10 +34,20 @@ Options is cli.Cli {
   quiet as "-q --quiet"
 }
 
+// The options that go with a script. Reading the command line as this type refuses any other, even
+// one that's given its default value.
+data ScriptOptions { script: Text, nodes: Count?, blocks: Count?, look_behind: Size? }
+
+ScriptOptions is cli.Cli
+
+fn Options.config(self) -> Config {
+  Config { nodes: @nodes, blocks: @blocks, look_behind: @look_behind }
+}
+
 fn Options.plan(self) -> Plan {
   Plan {
     seed: @seed,
-    config: Config { nodes: @nodes, blocks: @blocks, look_behind: @look_behind },
+    config: @config(),
     writes: @writes,
     clients: @clients,
     crashes: @crashes,
@@ -53,7 +67,14 @@ fn run(
   })
 
   print("\n{report.totals(plan, outcome)}\n")
-  print(report.final_disk(outcome))
+  print(report.final_disk(outcome.disks[0], outcome.last_writes))
+}
+
+// Prints nothing unless the whole script is well formed.
+fn play(file: [u8], config: Config, print: fn([u8]) fails io.Error) {
+  lines = script.parse(file, config)
+  disk = player.play(config, lines, (step, remark) => print(report.script_row(step, remark)))
+  print("\n{report.final_disk(disk.bytes, disk.last_writes)}")
 }
 
 fn report_error(exit_code: u8, message: Str) -> u8 {
@@ -65,8 +86,24 @@ fn command(
   simulate: fn(Plan, fn(Millis, Note) fails io.Error) -> Outcome fails Violation | Stuck | io.Error,
 ) -> u8 {
   options = cli.read<Options>("overtake") catch e { return cli.report(e) }
-  io.with_stdout(print => run(options, simulate, print)) catch failure {
+  var script_file: List<u8>? = none
+  if options.script is some(file) {
+    _ = cli.parse<ScriptOptions>("overtake", Env.args().map(arg => arg[..])) catch e {
+      return report_error(2, "{e.name} can't be used with --script")
+    }
+
+    script_file = io.read(file.path()) catch e { return report_error(2, e.text()) }
+  }
+
+  io.with_stdout(print => {
+    if script_file is some(file) {
+      play(file, options.config(), print)
+    } else {
+      run(options, simulate, print)
+    }
+  }) catch failure {
     return match failure {
+      BadLine(bad) => report_error(2, "line {bad.number}: {bad.mistake.message}")
       Violation(broken) => report_error(1, "a rule was broken: {report.describe_violation(broken)}")
       Stuck(_) => report_error(1, "the cluster is stuck, though the network is sound")
       io.Error(e) => report_error(3, "the output is incomplete: {e.text()}")

@@ -1,6 +1,6 @@
 // Puts a run into words.
 import codec
-import ./entries { BlockRange, block_bytes }
+import ./entries { BlockRange, WriteId, block_bytes }
 import ./network { Millis }
 import ./overtakes { Overtake }
 import ./player { Refusal, Remark, Step }
@@ -107,10 +107,10 @@ fn describe_overtakes(plan: Plan, outcome: Outcome) -> Text {
 }
 
 // Every disk is the same, or the run would have failed, so one stands for all.
-pub fn final_disk(outcome: Outcome) -> Text {
+pub fn final_disk(disk: [u8], last_writes: [WriteId?]) -> Text {
   var text = "Every disk matches the committed writes applied in order, byte for byte:\n"
-  for number, block in outcome.disks[0].chunks(block_bytes).list() {
-    source = if outcome.last_writes[number] is some(id) { "write {id}" } else { "never written" }
+  for number, block in disk.chunks(block_bytes).list() {
+    source = if last_writes[number] is some(id) { "write {id}" } else { "never written" }
     text.add("{"{number}".pad_start(6)}  {codec.hex(block)}  {source}\n")
   }
 
