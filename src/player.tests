@@ -31,6 +31,13 @@ test "an entry is still withheld after a restart, unless it was delivered in the
     == ["node 1 restarts", "write 0 is acknowledged"]
 }
 
+test "a node catches up on a withheld entry that was committed while it was down" {
+  commands = ["write 0 aa without 1 2", "crash 2", "deliver 0 1"]
+  expect rows_for("end", commands) == ["node 2 restarts"]
+  expect rows_for("line 6", commands + ["deliver 0 2", "restart 2", "read 2 0"])
+    == ["node 2 reads block 0: aa"]
+}
+
 test "nothing is delivered once its leader has crashed, even if that node restarts" {
   commands = ["write 0 aa without 1 2", "crash 0", "restart 0", "deliver 0 1", "write 1 bb"]
   expect rows_for("line 4", commands) == []

@@ -48,13 +48,13 @@ pub fn Relay.next(edit self) -> Message? {
   }
 }
 
-// A commit waits behind its entry, since a node that lacks the entry would ignore it.
+// A commit waits behind its entry, since a node that lacks the entry would ignore it. That comes
+// first even for a node that's down, or the two would wait apart and could pass each other.
 fn Relay.obstacle_to(self, message: Message) -> Obstacle? {
-  if @is_down(message.to) { return :down(message.to) }
   if message.body is :append(position, _) | :commit(position)
       and @waiting.has(:withheld(position, from: message.to)) {
     return :withheld(position, from: message.to)
   }
 
-  none
+  if @is_down(message.to) { :down(message.to) } else { none }
 }

@@ -40,6 +40,19 @@ test "a message has to get past both obstacles, whichever is lifted first" {
   expect relay.carry([]) == [append(0, to: 2)]
 }
 
+test "a commit stays behind its withheld entry, even if it's sent while the node is down" {
+  obstacles: List<Obstacle> = [:down(2), :withheld(0, from: 2)]
+  first = each(0, 1)
+  var relay = Relay()
+  relay.raise(:withheld(0, from: 2))
+  expect relay.carry([append(0, to: 2)]) == []
+  relay.raise(:down(2))
+  expect relay.carry([commit(0, to: 2)]) == []
+  relay.lift(obstacles[first])
+  relay.lift(obstacles[1 - first])
+  expect relay.carry([]) == [append(0, to: 2), commit(0, to: 2)]
+}
+
 test "when a leader goes, its messages are lost and nothing is withheld, but nodes stay down" {
   var relay = Relay()
   relay.raise(:down(1))
