@@ -1,9 +1,11 @@
+import ./model { Model }
 import ./nodes { Count }
 import ./report
+import ./samples { LookBehind, disk_blocks }
 
 // Returns the rows that a script prints for one step, such as "line 2" or "end".
 fn rows_for(step: Str, commands: [Str], nodes: Count = 3, look_behind: Size = 4) -> List<Text> {
-  config = Config { nodes, blocks: 6, look_behind }
+  config = Config { nodes, blocks: disk_blocks, look_behind }
   var rows = List<Text>()
   _ = play(config, script.parse(commands.join("\n"), config), (at, remark) => {
     if report.script_row(at, remark).strip_prefix("{step}: ") is some(row) { rows.push(row.trim()) }
@@ -139,4 +141,70 @@ test "a refused read gives the first reason that fits" {
   expect rows_for("line 3", commands) == ["refused: node 1 is down"]
   expect rows_for("line 4", commands) == ["refused: no leader"]
   expect rows_for("line 3", ["crash 1", "crash 2", "read 0 0"]) == ["refused: no majority"]
+}
+
+// Random scripts
+
+type Nodes = Int where 1 <= it <= 6
+
+fn random_range(edit rng: random.Rng) -> BlockRange {
+  start = rng.below(disk_blocks)
+  longest = if rng.below(4) == 0 { disk_blocks - start } else { 1 }
+  BlockRange { start, end: start + rng.between(1, longest) }
+}
+
+// Most deliveries are of an entry that a write just before was without, and elections are rare
+// enough for gaps to pile up between them.
+fn random_script(seed: u64, nodes: Nodes) -> List<Line> {
+  var rng = random.new(seed), writes = 0
+  List.filled_by(60, index => {
+    id = rng.below(nodes)
+    command: Command = match rng.below(20) {
+      0..=6 => {
+        writes += 1
+        without = List.filled_by(rng.below(nodes + 1), _ => Size(rng.below(nodes)))
+        :write(random_range(edit rng), u8(writes), without)
+      }
+      7..=10 => :deliver(max(writes - 1 - rng.below(6), 0), id)
+      11..=12 => :crash(id)
+      13..=15 => :restart(id)
+      16 => :elect(id)
+      else => :read(id, random_range(edit rng))
+    }
+
+    Line { number: index + 1, command }
+  })
+}
+
+fn model_rows(config: Config, lines: [Line]) -> List<Text> {
+  var slow = Model(config.nodes, config.look_behind), rows = List<Text>()
+  for line in lines {
+    match line.command {
+      :write(range, byte, without) => slow.write(range.start, range.end - 1, byte, without)
+      :deliver(position, id) => slow.deliver(position, id)
+      :crash(id) => slow.crash(id)
+      :restart(id) => slow.restart(id)
+      :elect(id) => slow.elect(id)
+      :read(id, range) => slow.read(id, range.start, range.end - 1)
+    }
+
+    for row in slow.settle() { rows.push("line {line.number}: {row}\n") }
+  }
+
+  slow.mend()
+  rows + slow.settle().map(row => "end: {row}\n")
+}
+
+test "a script prints just what the slow model does" (
+  seed: u64,
+  nodes: Nodes,
+  look_behind: LookBehind,
+) {
+  config = Config { nodes, blocks: disk_blocks, look_behind }
+  for round in 0..10 {
+    lines = random_script(seed +% u64(round), nodes)
+    var rows = List<Text>()
+    _ = play(config, lines, (step, remark) => rows.push(report.script_row(step, remark)))
+    expect rows == model_rows(config, lines)
+  }
 }
