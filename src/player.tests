@@ -1,3 +1,4 @@
+import ./entries { Block }
 import ./model { Model }
 import ./nodes { Count }
 import ./report
@@ -206,5 +207,74 @@ test "a script prints just what the slow model does" (
     var rows = List<Text>()
     _ = play(config, lines, (step, remark) => rows.push(report.script_row(step, remark)))
     expect rows == model_rows(config, lines)
+  }
+}
+
+// What the user has been told of a write that the leader took.
+data Told { range: BlockRange, byte: u8, position: Position, fate: Fate? }
+
+// Returns each block's last acknowledged write in log order.
+fn last_acknowledged(told: Map<WriteId, Told>) -> List<WriteId?> {
+  var last = List<WriteId?>.filled(disk_blocks, none)
+  for id in told.keys()
+      .filter(id => told[id].fate == :acknowledged)
+      .sorted_by(id => told[id].position) {
+    for block in told[id].range.start..told[id].range.end { last[block] = id }
+  }
+
+  last
+}
+
+fn promised_disk(told: Map<WriteId, Told>) -> List<Block> {
+  last_acknowledged(told)
+    .map(last => [if last is some(id) { told[id].byte } else { 0 }; block_bytes])
+}
+
+test "each write has one fate, and reads and the final disk have just the acknowledged ones" (
+  seed: u64,
+  nodes: Nodes,
+  look_behind: LookBehind,
+) {
+  lines = random_script(seed, nodes)
+  var told = Map<WriteId, Told>()
+  disk = play(Config { nodes, blocks: disk_blocks, look_behind }, lines, (step, remark) => {
+    match remark {
+      :entered(id, position) => {
+        :line(number) = step else panic("the last step writes nothing")
+        :write(range, byte, _) = lines[number - 1].command else panic("not a write")
+        told[id] = Told { range, byte, position, fate: none }
+      }
+      :decided(id, fate) => {
+        expect told[id].fate is none
+        told[id].fate = fate
+      }
+      :answered(_, range, :served(blocks)) => {
+        expect blocks == promised_disk(told)[range.start..range.end]
+      }
+      else => {}
+    }
+  })
+
+  expect told.all((_, write) => write.fate is not none)
+  expect disk.bytes == promised_disk(told).flat_map(block => copy block[..])
+  expect disk.last_writes == last_acknowledged(told)
+}
+
+test "once a line has settled, more heartbeats would change nothing" (seed: u64, nodes: Nodes) {
+  var player = Player(Config { nodes, blocks: disk_blocks, look_behind: 2 })
+  player.start()
+  for line in random_script(seed, nodes) {
+    player.obey(line.command) catch Refusal(_) {}
+    _ = player.end_step()
+    leader = player.leader() else continue
+    var later = copy player
+    for _ in 0..3 {
+      later.tick(leader)
+      expect later.end_step() == []
+    }
+
+    for id, node in later.nodes {
+      expect node.log == player.nodes[id].log and node.replica == player.nodes[id].replica
+    }
   }
 }
