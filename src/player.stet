@@ -188,27 +188,30 @@ fn Player.hold_election(edit self, id: NodeId) {
   @handle_events(id)
 }
 
-// A node that has just joined a leader only learns what's committed from the next heartbeat.
+// A node that has just joined a leader only learns what's committed from the next heartbeat. The
+// others are spared it, since they'd only ask again for all that's withheld from them.
 fn Player.settle(edit self) {
-  while @deliver_all() {
-    leader = @leader() else panic("a node has just joined a leader")
-    @tick(leader)
+  loop {
+    joined = @deliver_all()
+    if joined.is_empty() { return }
+    @tick(@leader() else panic("a node has just joined a leader"))
+    @relay.lose_in_flight(except_to: joined)
   }
 }
 
-// Delivers messages until there are none that can get through. Returns whether any node joined a
+// Delivers messages until there are none that can get through. Returns the nodes that joined a
 // leader.
-fn Player.deliver_all(edit self) -> Bool {
-  var has_joined = false
+fn Player.deliver_all(edit self) -> Set<NodeId> {
+  var joined = Set<NodeId>()
   while @relay.next() is some(message) {
-    if message.body is :adopt(_, _) { has_joined = true }
+    if message.body is :adopt(_, _) { joined.add(message.to) }
     @nodes[message.to].witness(@history)
     @nodes[message.to].receive(message)
     @history = @nodes[message.to].history
     @handle_events(message.to)
   }
 
-  has_joined
+  joined
 }
 
 fn Player.tick(edit self, id: NodeId) {

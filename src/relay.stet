@@ -37,6 +37,10 @@ pub fn Relay.lose_waiting(edit self) {
   for _, edit held in @waiting { held.clear() }
 }
 
+pub fn Relay.lose_in_flight(edit self, except_to: Set<NodeId>) {
+  @in_flight.retain(message => except_to.has(message.to))
+}
+
 pub fn Relay.send(edit self, take message: Message) { @in_flight.push_back(message) }
 
 // Returns the next message that gets through.
