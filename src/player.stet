@@ -2,9 +2,10 @@
 // it, and after each line, messages flow until nothing more can change.
 import random
 import ./entries { BlockRange, Position, Write, WriteId, block_bytes }
+import ./guarantees
 import ./history { History }
 import ./logs { Term }
-import ./messages { NodeId }
+import ./messages { Message, NodeId }
 import ./nodes { Config, Node }
 import ./overtakes { Overtake }
 import ./reads { Answer }
@@ -48,10 +49,17 @@ type Player {
 
   history: ProofOnly<History>,
 }
+  // As in any run, the nodes' steps make up one sound history, and each message was really sent.
+  claim guarantees.is_cluster(@history, @nodes)
+  claim every method { @history.extends(old @history) }
+  claim @relay.is_backed_by(@history)
+  claim every write_id in @acknowledged { @history.has_chosen_write(write_id) }
 
 // Passes each remark to `tell` as its step ends. Fails if a rule is broken, or the cluster is
 // stuck.
 pub fn play<E>(config: Config, lines: [Line], tell: fn(Step, Remark) fails E) -> FinalDisk {
+  claim if succeeds { Referee.check_disks returned _ }
+
   var player = Player(config)
   player.start()
   for line in lines {
@@ -184,6 +192,7 @@ fn Player.hold_election(edit self, id: NodeId) {
   term = @latest_term() + 1
   @nodes[id].witness(@history)
   @nodes[id].stand_in(term)
+  prove @nodes[id].history.extends(@history)
   @history = @nodes[id].history
   @handle_events(id)
 }
@@ -205,13 +214,19 @@ fn Player.deliver_all(edit self) -> Set<NodeId> {
   var joined = Set<NodeId>()
   while @relay.next() is some(message) {
     if message.body is :adopt(_, _) { joined.add(message.to) }
-    @nodes[message.to].witness(@history)
-    @nodes[message.to].receive(message)
-    @history = @nodes[message.to].history
-    @handle_events(message.to)
+    @deliver(message)
   }
 
   joined
+}
+
+fn Player.deliver(edit self, message: Message) {
+  proved require @history.backs(message)
+
+  @nodes[message.to].witness(@history)
+  @nodes[message.to].receive(message)
+  @history = @nodes[message.to].history
+  @handle_events(message.to)
 }
 
 fn Player.tick(edit self, id: NodeId) {
@@ -240,6 +255,8 @@ fn Player.handle_events(edit self, id: NodeId) {
 
 // A new leader acknowledges again any write that it didn't know to be committed.
 fn Player.note_acknowledged(edit self, write_id: WriteId) {
+  proved require @history.has_chosen_write(write_id)
+
   @undecided.swap_remove(write_id)
   if @acknowledged.add(write_id) { @fates.push((write_id, :acknowledged)) }
 }

@@ -4,6 +4,7 @@
 // A message that can't get through waits here until it can. That does what the leader would do by
 // sending it again, without a heartbeat after each line, which takes as long as a node's backlog.
 import ./entries { Position }
+import ./history { History }
 import ./messages { Message, NodeId }
 
 pub type Obstacle = down(NodeId) | withheld(Position, from: NodeId)
@@ -12,6 +13,12 @@ pub type Relay {
   in_flight: Deque<Message> = Deque(),
   waiting: Map<Obstacle, List<Message>> = Map(),  // Each obstacle, and what waits behind it.
 }
+  // Whatever else it does, the relay makes nothing up.
+  claim every method except [send] {
+    every past: History {
+      if (old self).is_backed_by(past) { @is_backed_by(past) }
+    }
+  }
 
 pub fn Relay.new() -> Relay { Relay {} }
 
@@ -41,10 +48,20 @@ pub fn Relay.lose_in_flight(edit self, except_to: Set<NodeId>) {
   @in_flight.retain(message => except_to.has(message.to))
 }
 
-pub fn Relay.send(edit self, take message: Message) { @in_flight.push_back(message) }
+pub fn Relay.send(edit self, take message: Message) {
+  claim every past: History {
+    if (old self).is_backed_by(past) and past.backs(message) { @is_backed_by(past) }
+  }
+
+  @in_flight.push_back(message)
+}
 
 // Returns the next message that gets through.
 pub fn Relay.next(edit self) -> Message? {
+  claim every past: History {
+    if (old self).is_backed_by(past) and result is some(message) { past.backs(message) }
+  }
+
   loop {
     message = try @in_flight.pop_front()
     obstacle = @obstacle_to(message) else return message
@@ -61,4 +78,23 @@ fn Relay.obstacle_to(self, message: Message) -> Obstacle? {
   }
 
   if @is_down(message.to) { :down(message.to) } else { none }
+}
+
+// What the claims mean
+
+// The history bears out every message that the relay has.
+pub spec fn Relay.is_backed_by(self, past: History) -> Bool {
+  opaque
+  (every message in @in_flight { past.backs(message) }) and every _, held in @waiting {
+    every message in held { past.backs(message) }
+  }
+}
+
+pub proof fn relay_stays_backed(past: History, later: History, relay: Relay) {
+  about later.extends(past), relay.is_backed_by(past)
+
+  require past.is_sound() and later.is_sound() and later.extends(past)
+  require relay.is_backed_by(past)
+
+  claim relay.is_backed_by(later)
 }
