@@ -103,6 +103,51 @@ spec fn is_safe_at(nodes: [Node], at: Position, write_id: WriteId) -> Bool {
     }
 }
 
+// The node leads, and no node has reached a later term.
+pub spec fn is_latest_leader(nodes: [Node], id: NodeId) -> Bool {
+  id < nodes.size and nodes[id].is_leader() and every node in nodes { node.term <= nodes[id].term }
+}
+
+// The latest leader's log has every entry that any node has committed.
+pub proof fn latest_leader_has_commits(past: History, nodes: [Node], leader: NodeId, id: NodeId) {
+  require is_cluster(past, nodes) and is_latest_leader(nodes, leader) and id < nodes.size
+  claim nodes[id].replica.is_part_of(nodes[leader].log.entries)
+
+  prove every at: Position {
+    if nodes[id].replica.entry(at) is some(entry) {
+      entry_in(nodes[leader].log.entries, at) == entry
+    }
+  } by {
+    if nodes[id].replica.entry(at) is some(entry) {
+      latest_leader_has(past, nodes, leader, nodes[id].log.term, at, entry)
+    }
+  }
+}
+
+// It also has every write that was acknowledged, so no merge leaves one out.
+pub proof fn latest_leader_has_acknowledged(
+  past: History,
+  nodes: [Node],
+  leader: NodeId,
+  write_id: WriteId,
+) {
+  require is_cluster(past, nodes) and is_latest_leader(nodes, leader)
+  require past.has_chosen_write(write_id)
+  claim any at: Position { write_id_in(nodes[leader].log.entries, at) == write_id }
+
+  prove every term: Term {
+    every at: Position {
+      if past.entry(term, at) is some(entry) and past.is_chosen_by(term, at, entry) {
+        entry_in(nodes[leader].log.entries, at) == entry
+      }
+    }
+  } by {
+    if past.entry(term, at) is some(entry) {
+      latest_leader_has(past, nodes, leader, term, at, entry)
+    }
+  }
+}
+
 // If `log` is what the nodes have committed, then one that has committed all of it has just the
 // disk that `log` gives in order.
 pub proof fn caught_up_disks_match(past: History, nodes: [Node], log: [Entry], id: NodeId) {

@@ -155,9 +155,12 @@ fn Player.elect(edit self, id: NodeId) {
 }
 
 fn Player.read(edit self, id: NodeId, range: BlockRange) {
+  require id < @nodes.size
+
   if @relay.is_down(id) { fail Refusal.down(id) }
   leader = @leader() else fail Refusal.no_leader
   if not @is_majority_up() { fail Refusal.no_majority }
+  proof guarantees.latest_leader_has_commits(@history, @nodes, leader, id)
   @remarks.push(:answered(id, range, reads.answer(@nodes[id].replica, @nodes[leader].log, range)))
 }
 
@@ -170,6 +173,8 @@ fn Player.latest_term(self) -> Term {
 }
 
 fn Player.leader(self) -> NodeId? {
+  claim if result is some(id) { guarantees.is_latest_leader(@nodes, id) }
+
   term = @latest_term()
   @nodes.find_where(node => node.is_leader() and node.term == term)
 }

@@ -3,6 +3,7 @@
 part proofs/replica
 
 import ./entries { Block, Entry, Position, block_bytes }
+import ./logs { entry_in }
 
 // An entry that has arrived but isn't known to be committed is still a gap, because a later leader
 // may replace it.
@@ -47,6 +48,18 @@ pub data Holdup { position: Position, is_beyond_summary: Bool }
 
 // Returns the earliest entry that holds up the one at `position`, or none if that isn't waiting.
 pub fn Replica.holdup(self, position: Position) -> Holdup? {
+  claim (result is none) == not (position < @slots.size and @slots[position] is :waiting(_))
+  claim if result is some(found) {
+    @slots[position] is :waiting(entry)
+      and found.position < position
+      and must_wait(entry, @slots[found.position], position - found.position)
+      and (every earlier in 0..found.position {
+        not must_wait(entry, @slots[earlier], position - earlier)
+      })
+      and found.is_beyond_summary
+        == (@slots[found.position] is :gap and position - found.position > entry.summary.size)
+  }
+
   some(:waiting(entry)) = @slots.get(position) else return none
   for earlier in @first_gap..position {
     distance = position - earlier
@@ -244,4 +257,30 @@ pub proof fn caught_up_disk_is_in_order(replica: Replica, log: [Entry]) {
 pub spec fn in_order(log: [Entry], block: Int) -> Block {
   last = log.last() else return [0; block_bytes]
   written(last, block, in_order(log[..log.size - 1], block))
+}
+
+// What a block of zeros holds after a log's entries, taken in order.
+pub spec fn logged(log: [Frozen<Entry>?], block: Int) -> Block {
+  last = log.last() else return [0; block_bytes]
+  before = logged(log[..log.size - 1], block)
+  if last is some(entry) { written(entry, block, before) } else { before }
+}
+
+// The log has every entry that the replica has committed.
+pub spec fn Replica.is_part_of(self, log: [Frozen<Entry>?]) -> Bool {
+  every at: Position {
+    if @entry(at) is some(entry) { entry_in(log, at) == entry }
+  }
+}
+
+// A block is up to date once the entries that write it are applied, whichever others are missing.
+pub proof fn block_is_up_to_date(replica: Replica, log: [Frozen<Entry>?], block: Int) {
+  require 0 <= block < replica.disk.size and log.size <= 1 << 56 and replica.is_part_of(log)
+  require every at: Position {
+    if entry_in(log, at) is some(entry) and entry.range().has(block) { replica.has_applied(at) }
+  }
+
+  claim replica.disk[block] == logged(log, block)
+
+  applied_writers_are_enough(replica.slots, log, block)
 }

@@ -104,3 +104,34 @@ proof fn settled_write_is_safe(
     }
   }
 }
+
+// A majority held the entry in some term, and none of them is past the leader's.
+proof fn latest_leader_has(
+  past: History,
+  nodes: [Node],
+  leader: NodeId,
+  last: Term,
+  at: Position,
+  entry: Frozen<Entry>,
+) {
+  spec latest = nodes[leader].term
+
+  require is_cluster(past, nodes) and is_latest_leader(nodes, leader)
+
+  claim if past.is_chosen_by(last, at, entry) { entry_in(nodes[leader].log.entries, at) == entry }
+
+  prove past.leads(leader, latest)
+  prove every id: NodeId {
+    if id < past.nodes { past.term(id) <= latest }
+  } by {
+    if id < past.nodes { prove past.term(id) == nodes[id].term }
+  }
+
+  prove every term: Term {
+    if past.is_chosen(term, at, entry) { past.entry(latest, at) == entry }
+  } by {
+    history.majority_has_a_member(past, id => past.held(id, term, at) == entry)
+    prove term <= latest
+    history.leaders_keep_what_is_chosen(past, term, at, entry, latest)
+  }
+}

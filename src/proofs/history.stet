@@ -10,6 +10,11 @@ pub proof fn majorities_meet(
   claim any node: NodeId { first(node) and second(node) }
 }
 
+pub proof fn majority_has_a_member(history: History, is_in: fn(NodeId) -> Bool) {
+  require history.is_majority(is_in)
+  claim any node: NodeId { node < history.nodes and is_in(node) }
+}
+
 pub proof fn chosen_is_the_leaders(
   history: History,
   term: Term,

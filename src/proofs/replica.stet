@@ -51,3 +51,21 @@ proof fn all_applied_is_in_order(slots: [Slot], log: [Entry], block: Int) {
     all_applied_is_in_order(slots[..log.size - 1], log[..log.size - 1], block)
   }
 }
+
+proof fn applied_writers_are_enough(slots: [Slot], log: [Frozen<Entry>?], block: Int) {
+  require every at in 0..slots.size {
+    if slots[at] is :applied(entry) { entry_in(log, at) == entry }
+  }
+
+  require every at in 0..log.size {
+    if log[at] is some(entry) and entry.range().has(block) { is_applied(slots, at) }
+  }
+
+  decreases slots.size + log.size
+  claim replayed(slots, block) == logged(log, block)
+
+  last = max(slots.size, log.size) - 1
+  if last >= 0 {
+    applied_writers_are_enough(slots[..min(slots.size, last)], log[..min(log.size, last)], block)
+  }
+}
