@@ -131,7 +131,6 @@ proof fn latest_leader_has(
     if past.is_chosen(term, at, entry) { past.entry(latest, at) == entry }
   } by {
     history.majority_has_a_member(past, id => past.held(id, term, at) == entry)
-    prove term <= latest
     history.leaders_keep_what_is_chosen(past, term, at, entry, latest)
   }
 }
