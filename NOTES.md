@@ -2,8 +2,8 @@
 
 ## Open questions about the spec
 - **What if a script's `without` names the node that leads?** We say it has no effect on that node,
-  since a leader has its own entries. The alternative is to refuse the write, but the ticket lists no
-  such refusal.
+  since a leader has its own entries. The alternative is to refuse the write, but the ticket lists
+  no such refusal.
 - **What does `deliver` do for a node that's down?** We say the entry is no longer withheld, so the
   node gets it when it restarts, if that leader still leads. The alternative is to ignore the line.
 
@@ -24,8 +24,8 @@
 - An entry that has arrived, but isn't known to be committed, is still a gap. A later leader may
   replace it, so a node goes by the summary.
 - A crash tears nothing. A node saves each step whole, before it sends anything, and a write's
-  blocks are saved together with the mark that it was applied. It keeps its term, vote, log and disk,
-  and what it knew to be committed.
+  blocks are saved together with the mark that it was applied. It keeps its term, vote, log and
+  disk, and what it knew to be committed.
 - A write covers whole blocks of 16 bytes, and a disk starts as zeros. A leader refuses a write that
   runs past the end.
 - A write is acknowledged when it's committed, which may be before it's applied.
@@ -42,11 +42,11 @@ In a run from a seed:
   same faults as the nodes'.
 - A crashed node is down for 20 to 400 ms, and any number may be down at once. Leaders are likelier
   to crash.
-- If 10 simulated seconds pass with no write acknowledged and no node restarted, the network's faults
-  stop for the rest of the run, and both the timeline and the totals say so. So even `--lost 100`
-  ends. Such a pause on a sound network is reported as stuck.
-- A run ends when every write is acknowledged, every crash has happened, and every node is up and has
-  caught up.
+- If 10 simulated seconds pass with no write acknowledged and no node restarted, the network's
+  faults stop for the rest of the run, and both the timeline and the totals say so. So even `--lost
+  100` ends. Such a pause on a sound network is reported as stuck.
+- A run ends when every write is acknowledged, every crash has happened, and every node is up and
+  has caught up.
 - Overtakes are counted for each node. One is "sooner" by the time until that node had no gap before
   it. `--look-behind` changes only when writes are applied, and not when they're committed.
 
@@ -54,7 +54,8 @@ In a script:
 - Spaces and tabs separate words, and may come before a command or a `#`. A comment takes a whole
   line. Lines may end in CR LF, and a byte-order mark is skipped.
 - Numbers are plain digits, a range can't run backward, and XX is two hex digits in either case.
-- Only a leader sends entries. While nobody leads, neither `deliver` nor `restart` brings a node any.
+- Only a leader sends entries. While nobody leads, neither `deliver` nor `restart` brings a node
+  any.
 - A leader that has lost its majority still leads and takes writes. One that crashes doesn't lead
   when it restarts.
 - The next term is the one after the latest that any node has reached, even for a node that was down

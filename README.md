@@ -2,7 +2,8 @@
 
 Simulates a replicated disk that commits and applies writes around gaps in its log, so that one
 missing message holds up only the writes that it could affect. The blocks, the network and the
-crashes are all made up from a seed. It reports each write that overtook, and the final disk.
+crashes are all made up from a seed, or come from a script of your own. It reports each write that
+overtook, and the final disk.
 
     stet build
     tmp/main --seed 6 --writes 5 --blocks 8 --crashes 1 --lost 20
@@ -40,11 +41,65 @@ found no write.
     tmp/main --look-behind 0                         # keeps to log order, so nothing overtakes
     tmp/main --quiet --nodes 5 --writes 100000 --crashes 200
 
-It exits with 1 if a rule is broken or the cluster gets stuck, 2 for a wrong option, 3 if its report
-can't be written (101 if its help can't), and 141 if the reader goes away. A run keeps its whole log
-in memory: a million writes on three nodes take about 4 seconds and 500 MB. Summaries are meant to
-be short: with 4,000 each for `--look-behind`, `--clients` and `--writes`, and 10,000 blocks, a run
-takes about 4 seconds, and with 8,000 each about a minute.
+It exits with 1 if a rule is broken or the cluster gets stuck, 2 for a wrong option or a script
+that's unreadable or malformed, 3 if its report can't be written (101 if its help can't), and 141 if
+the reader goes away. A run keeps its whole log in memory: a million writes on three nodes take
+about 4 seconds and 500 MB. Summaries are meant to be short: with 4,000 each for `--look-behind`,
+`--clients` and `--writes`, and 10,000 blocks, a run takes about 4 seconds, and with 8,000 each
+about a minute.
+
+## Playing a script
+`--script FILE` plays your own writes, faults and reads on the same nodes. It takes `--nodes`,
+`--blocks` and `--look-behind`, and refuses the other options. Node 0 starts as the leader of term
+1, and nothing goes wrong unless a line says so. After each line, messages flow until nothing more
+can change. With this in story.txt,
+
+    # Node 2 misses one write, and goes on with the others.
+    write 0-1 aa without 2
+    write 2 bb
+    write 1 cc
+    read 2 2-3
+    read 2 1
+
+`tmp/main --script story.txt --blocks 4` prints
+
+    line 2: write 0 is entry 0
+    line 2: write 0 is acknowledged
+    line 3: write 1 is entry 1
+    line 3: write 1 is acknowledged
+    line 3: node 2 applies entry 1 (write 1, block 2) ahead of entry 0
+    line 4: write 2 is entry 2
+    line 4: write 2 is acknowledged
+    line 4: node 2 holds back entry 2: entry 0 overlaps it
+    line 5: node 2 reads blocks 2-3: bb 00
+    line 6: node 2 can't read block 1: entry 0 isn't applied
+    end: node 2 applies entry 2 (write 2, block 1)
+
+    Every disk matches the committed writes applied in order, byte for byte:
+         0  aaaaaaaaaaaaaaaaaaaaaaaaaaaaaaaa  write 0
+         1  cccccccccccccccccccccccccccccccc  write 2
+         2  bbbbbbbbbbbbbbbbbbbbbbbbbbbbbbbb  write 1
+         3  00000000000000000000000000000000  never written
+
+| Line | What it does |
+|-|-|
+| `write BLOCKS XX` | Fills the blocks, such as `3` or `3-9`, with a hex byte. Writes count from 0, refused ones too. |
+| `write BLOCKS XX without N...` | The same, but those followers miss the entry until it's delivered, or they join a newly elected leader. |
+| `deliver ENTRY N` | Stops withholding the entry from node N. |
+| `crash N`, `restart N` | Takes the node down, or brings it back. |
+| `elect N` | Makes N the leader of the next term. It merges its log with those of the lowest-numbered other nodes that are up, just enough for a majority. |
+| `read N BLOCKS` | Prints a byte for each block of N's own disk, or names the earliest entry of the leader's log that writes any of them and that N hasn't applied. |
+
+Blank lines and those starting with `#` are skipped. If any line is bad, only an error is printed,
+which names the first. `elect` and `read` are refused if the node is down, `write` and `read` if
+there's no leader, and `elect` and `read` if no majority is up.
+
+After a line's own output come the writes that were acknowledged, or dropped by a merge. Then come
+those that each node holds back, or applies after holding back or ahead of other entries. The last
+step, `end`, restarts every node, delivers everything, and elects node 0 if nobody leads.
+
+Ten thousand lines take under 0.1 seconds on a few nodes, and about 2 on 301. Each block of each
+write stays in memory, so 10,000 writes of 1,000 blocks take about a second and 320 MB.
 
 ## How it works
 - **Committing** (src/nodes.stet). The leader gives each write a place in the log, and a summary of
@@ -57,16 +112,19 @@ takes about 4 seconds, and with 8,000 each about a minute.
   the newest term, and puts an empty entry in any hole that's left. A follower adopts the merged log
   before it stores anything new. So a gap ends up holding either the write that the summaries
   described, or nothing.
+- **Scripts** (src/player.stet). A message to a node that's down, or about an entry that's withheld,
+  waits in src/relay.stet until it can get through, or its leader goes. A read (src/reads.stet)
+  looks straight at the leader's log, with no messages.
 
 ## What's proved
-Of the whole cluster, at every moment of any run, whatever crashes and whatever the network loses,
-repeats or reorders (src/guarantees.stet):
+Of the whole cluster, at every moment of any run or script, whatever crashes and whatever the
+network loses, repeats or reorders (src/guarantees.stet):
 - A term has at most one leader. Only a leader takes writes, and it leads only once it has merged
   the logs of a majority who voted for it.
 - No two nodes commit different entries at one position, and no write is committed at two.
 - An entry that any node has committed is in the logs of a majority, and that node never drops it.
 - A write that was acknowledged is in the logs of a majority, and no node commits anything else in
-  its place.
+  its place. A leader has it too, unless some node has reached a later term.
 - A node that has committed the whole log has just the disk that the log gives in order.
 
 Of each node's disk, whatever order entries are committed in (src/replica.stet):
@@ -76,6 +134,14 @@ Of each node's disk, whatever order entries are committed in (src/replica.stet):
   described, or by nothing.
 - Once the node has committed a write, it applies it as soon as there's nothing to wait for.
 - The disk always equals the applied writes taken in log order.
+- The entry that's named as holding up a write is the earliest that it has to wait for, and is said
+  to be beyond its summary just when it's such a gap.
+
+Of a read that a script doesn't refuse (src/reads.stet):
+- It's answered unless the node hasn't applied an entry of the leader's log that writes one of its
+  blocks. Otherwise it names the earliest such entry.
+- An answer gives each block's last write in the leader's log, or zeros if there's none. That log
+  has every acknowledged write, and the node has applied each write that the answer shows.
 
 Of each node's log and votes (src/logs.stet and src/nodes.stet):
 - A leader takes every write that fits the disk. A new one goes at the end of its log, with a
@@ -93,8 +159,8 @@ None of this costs anything at run time.
 2. src/steps.stet states the protocol as four steps, and proves that each keeps a history sound.
 3. src/evidence.stet says what each message tells of the history, and proves that it stays true.
 4. src/nodes.stet proves that a node takes only those steps, and that its messages are true.
-5. src/simulator.stet proves that it delivers only true messages, and that its nodes share one
-   history.
+5. src/simulator.stet and src/player.stet each prove that they deliver only true messages, and that
+   their nodes share one history.
 
 So if you add a message, say in `History.backs` what it means. If you change a node's term, vote or
 log, record the step in its `history`.
@@ -115,16 +181,21 @@ log, record the step in its `history`.
 - That a committed write has the bytes that its client sent.
 - That the simulator's faults happen: messages are lost, late and repeated, and a crashed node stops
   leading and does nothing until it restarts.
+- That a script reports each write as acknowledged in the step that commits it, and that one
+  reported as dropped never comes back. So it's tested, and not proved, that reads and final disks
+  show no write but those that were reported as acknowledged.
+- How a script is read, what it refuses, whose logs it merges, and that each line settles.
 - The report, its counts, and the exit codes. No options break a rule, so the tests of exit code 1
   give the command a simulation that fails.
 
 The tests use hand-made changes of leader, and random runs with crashes and faulty networks. One
-works out each run's final disk for itself, from the clients' writes.
+works out each run's final disk for itself, from the clients' writes. Random scripts are compared,
+line by line, with a slow model (src/model.tests).
 
 ## What's checked at run time
-A referee (src/referee.stet) watches every run, and ends it at the first broken rule. It checks a
-leader's voters against the votes that were sent, and looks in the nodes' logs for a majority when
-an entry is first committed. It checks that the nodes commit the same entries, that those are the
-clients' writes, and that each is acknowledged only after that. It also checks the order in which
-each node applies them, and each byte of the final disks. It's proved that no run succeeds without
-that last check. The referee itself is only tested.
+A referee (src/referee.stet) watches every run and script, and ends it at the first broken rule. It
+checks a leader's voters against the votes that were sent, and looks in the nodes' logs for a
+majority when an entry is first committed. It checks that the nodes commit the same entries, that
+those are the clients' writes, and that each is acknowledged only after that. It also checks the
+order in which each node applies them, and each byte of the final disks. It's proved that no run or
+script succeeds without that last check. The referee itself is only tested.
