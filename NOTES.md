@@ -1,11 +1,11 @@
 # Notes
 
 ## Open questions about the spec
-- **What if a script's `without` names the node that leads?** We say it has no effect on that node,
-  since a leader has its own entries. The alternative is to refuse the write, but the ticket lists
-  no such refusal.
-- **What does `deliver` do for a node that's down?** We say the entry is no longer withheld, so the
-  node gets it when it restarts, if that leader still leads. The alternative is to ignore the line.
+- **What should a copy do if its source's last write is unacknowledged, and withheld from a
+  follower?** We refuse it: `refused: entry 1 writes the source, and may yet be dropped`. A new
+  leader could keep the copy and drop that write, or keep both, so neither the new bytes nor the old
+  are sure to meet rule 8. The alternative is for each node to read the source as it applies the
+  copy. Then a copy would wait for writes outside its target, which no other write does.
 
 ## Rules that must always hold
 1. Writes that share a block reach every disk in log order, and each reaches it once.
@@ -18,7 +18,9 @@
 6. Once caught up, every disk matches, byte for byte, the committed writes applied in order.
 7. An answered read gives each block's last acknowledged write in log order, or zeros if none.
 8. Whatever the script, no acknowledged write is dropped, and every final disk matches the
-   acknowledged writes applied in log order.
+   acknowledged writes applied in log order. There a copy gives its target what the acknowledged
+   writes before it left in its source.
+9. A copy changes no block outside its target.
 
 ## Other rules
 - An entry that has arrived, but isn't known to be committed, is still a gap. A later leader may
@@ -54,10 +56,14 @@ In a script:
 - Spaces and tabs separate words, and may come before a command or a `#`. A comment takes a whole
   line. Lines may end in CR LF, and a byte-order mark is skipped.
 - Numbers are plain digits, a range can't run backward, and XX is two hex digits in either case.
+- `without` has no effect on the node that leads.
+- `deliver` to a node that's down takes effect when it restarts, if that leader still leads.
 - Only a leader sends entries. While nobody leads, neither `deliver` nor `restart` brings a node
   any.
-- A leader that has lost its majority still leads and takes writes. One that crashes doesn't lead
-  when it restarts.
+- A leader that has lost its majority still leads, and takes writes and copies. One that crashes
+  doesn't lead when it restarts.
+- A copy may take the bytes of a write that's unacknowledged only because too few nodes are up. It's
+  then never acknowledged before that write, and is dropped if that write is.
 - The next term is the one after the latest that any node has reached, even for a node that was down
   and missed some. `elect` may name the node that already leads.
 - A node that's down still counts toward the majority for an entry that it stored under this leader.
