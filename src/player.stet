@@ -1,6 +1,7 @@
 // Plays a script on a cluster, with the referee watching. Nothing happens unless a line asks for
 // it, and after each line, messages flow until nothing more can change.
 import random
+import ./copies
 import ./entries { BlockRange, Position, Write, WriteId, block_bytes }
 import ./guarantees
 import ./history { History }
@@ -17,7 +18,7 @@ import ./simulator { Note, Stuck }
 
 pub type Step = line(number: Size) | end
 
-pub type Refusal = down(NodeId) | no_leader | no_majority
+pub type Refusal = down(NodeId) | no_leader | no_majority | source_in_doubt(Position)
 
 pub type Fate = acknowledged | dropped
 
@@ -109,6 +110,7 @@ fn Player.finish(self) -> FinalDisk {
 fn Player.obey(edit self, command: Command) {
   match command {
     :write(range, byte, without) => @write(range, byte, without)
+    :copy_blocks(source, target, without) => @copy_blocks(source, target, without)
     :deliver(position, id) => @relay.lift(:withheld(position, from: id))
     :crash(id) => @crash(id)
     :restart(id) => @restart(id)
@@ -119,9 +121,30 @@ fn Player.obey(edit self, command: Command) {
 
 fn Player.write(edit self, range: BlockRange, byte: u8, without: [NodeId]) {
   blocks = List.filled(range.end - range.start, [byte; block_bytes])
-  write = Write { id: @next_write, start: range.start, blocks }
-  @next_write += 1
+  write = Write { id: @take_write_id(), start: range.start, blocks }
   leader = @leader() else fail Refusal.no_leader
+  @enter(leader, write, without)
+}
+
+fn Player.copy_blocks(edit self, source: BlockRange, target: Size, without: [NodeId]) {
+  id = @take_write_id()
+  leader = @leader() else fail Refusal.no_leader
+  draft = copies.draft(id, source, target, @nodes[leader].replica, @nodes[leader].log)
+
+  // A merge could drop an uncommitted entry and keep the copy, but only from a log that has the
+  // copy alone. Unless that entry is withheld, each follower gets it first, so there's no such log.
+  for position in reverse draft.uncommitted {
+    if @nodes.any(node => node.id != leader and @relay.is_withheld(position, node.id)) {
+      fail Refusal.source_in_doubt(position)
+    }
+  }
+
+  @enter(leader, draft.write, without)
+}
+
+fn Player.take_write_id(edit self) -> WriteId { replace(edit @next_write, @next_write + 1) }
+
+fn Player.enter(edit self, leader: NodeId, write: Write, without: [NodeId]) {
   position = @nodes[leader].log.size()
   @remarks.push(:entered(write.id, position))
 

@@ -144,6 +144,54 @@ test "a refused read gives the first reason that fits" {
   expect rows_for("line 3", ["crash 1", "crash 2", "read 0 0"]) == ["refused: no majority"]
 }
 
+// Copies
+
+test "a copy is refused while its source's last write is withheld and unacknowledged" {
+  commands = ["write 0 11", "write 0 22 without 1 2", "copy 0 to 1"]
+  expect rows_for("line 3", commands)
+    == ["refused: entry 1 writes the source, and may yet be dropped"]
+
+  // Either may happen next, so neither 11 nor 22 would have been sure to be right.
+  kept = commands[..] + ["crash 2", "deliver 1 1", "copy 0 to 2", "read 1 0-2"]
+  expect rows_for("line 6", kept)[0] == "write 3 is entry 2"
+  expect rows_for("line 7", kept) == ["node 1 reads blocks 0-2: 22 00 22"]
+  expect rows_for("line 7", commands + ["crash 0", "elect 1", "copy 0 to 2", "read 1 0-2"])
+    == ["node 1 reads blocks 0-2: 11 00 11"]
+}
+
+test "a refused copy names the earliest entry in doubt, whoever the copy is without" {
+  commands = ["crash 1", "write 2 11 without 1 2", "write 1 22 without 2", "write 0 33 without 2"]
+  expect rows_for("line 5", commands + ["copy 0-1 to 3{each("", " without 2")}"])
+    == ["refused: entry 1 writes the source, and may yet be dropped"]
+}
+
+test "a copy takes an acknowledged write that no node has applied, over one in doubt" {
+  commands = ["write 0 11 without 1 2", "write 0 22", "copy 0 to 1", "read 2 1"]
+  expect rows_for("line 4", commands) == ["node 2 reads block 1: 22"]
+}
+
+test "a copy isn't stopped by a write in doubt to its target" {
+  commands = ["write 0 11", "write 1 22 without 1 2", "copy 0 to 1", "deliver 1 1", "read 1 1"]
+  expect rows_for("line 5", commands) == ["node 1 reads block 1: 11"]
+}
+
+test "a node needs neither the source's write, nor to keep its bytes, to apply a copy" {
+  expect rows_for("line 3", ["write 0 11 without 2", "copy 0 to 1", "read 2 1"])
+    == ["node 2 reads block 1: 11"]
+
+  commands = ["write 0 11", "copy 0 to 1 without 2", "write 0 22", "deliver 1 2", "read 2 0-1"]
+  expect rows_for("line 5", commands) == ["node 2 reads blocks 0-1: 22 11"]
+}
+
+test "with no majority up, a copy takes a write that nobody misses, and shares its fate" {
+  write = each("write 0 11", "write 0 11 without 0")
+  commands = ["crash 1", "crash 2", write, "copy 0 to 1", "copy 1 to 2"]
+  expect rows_for("line 7", commands + ["restart 1", "read 1 0-2"])
+    == ["node 1 reads blocks 0-2: 11 11 11"]
+  expect rows_for("line 9", commands + ["crash 0", "restart 1", "restart 2", "elect 1"])[1..]
+    == ["write 0 is dropped", "write 1 is dropped", "write 2 is dropped"]
+}
+
 // Random scripts
 
 type Nodes = Int where 1 <= it <= 6
@@ -182,6 +230,7 @@ fn model_rows(config: Config, lines: [Line]) -> List<Text> {
   for line in lines {
     match line.command {
       :write(range, byte, without) => slow.write(range.start, range.end - 1, byte, without)
+      :copy_blocks(_, _, _) => panic("random scripts have no copies yet")
       :deliver(position, id) => slow.deliver(position, id)
       :crash(id) => slow.crash(id)
       :restart(id) => slow.restart(id)

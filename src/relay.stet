@@ -24,6 +24,10 @@ pub fn Relay.new() -> Relay { Relay {} }
 
 pub fn Relay.is_down(self, node: NodeId) -> Bool { @waiting.has(:down(node)) }
 
+pub fn Relay.is_withheld(self, position: Position, node: NodeId) -> Bool {
+  @waiting.has(:withheld(position, from: node))
+}
+
 pub fn Relay.raise(edit self, obstacle: Obstacle) {
   if not @waiting.has(obstacle) { @waiting[obstacle] = [] }
 }
@@ -73,7 +77,7 @@ pub fn Relay.next(edit self) -> Message? {
 // first even for a node that's down, or the two would wait apart and could pass each other.
 fn Relay.obstacle_to(self, message: Message) -> Obstacle? {
   if message.body is :append(position, _) | :commit(position)
-      and @waiting.has(:withheld(position, from: message.to)) {
+      and @is_withheld(position, message.to) {
     return :withheld(position, from: message.to)
   }
 

@@ -47,6 +47,7 @@ fn describe_refusal(refusal: Refusal) -> Text {
     :down(node) => "node {node} is down"
     :no_leader => "no leader"
     :no_majority => "no majority"
+    :source_in_doubt(position) => "entry {position} writes the source, and may yet be dropped"
   }
 }
 

@@ -1,4 +1,4 @@
-// Reads a user's script of writes, faults and reads.
+// Reads a user's script of writes, copies, faults and reads.
 import codec
 import ./entries { BlockRange, Position }
 import ./messages { NodeId }
@@ -6,6 +6,7 @@ import ./nodes { Config }
 
 pub type Command =
   | write(BlockRange, byte: u8, without: List<NodeId>)
+  | copy_blocks(source: BlockRange, target: Size, without: List<NodeId>)
   | deliver(Position, NodeId)
   | crash(NodeId)
   | restart(NodeId)
@@ -15,8 +16,9 @@ pub type Command =
 pub data Line { number: Size, command: Command }  // The file's first line is number 1.
 
 pub table Mistake | message: Str {
-  unknown_command | "expected write, deliver, crash, restart, elect or read"
+  unknown_command | "expected write, copy, deliver, crash, restart, elect or read"
   bad_write       | "expected write BLOCKS XX, or write BLOCKS XX without N..."
+  bad_copy        | "expected copy BLOCKS to TARGET, or copy BLOCKS to TARGET without N..."
   bad_deliver     | "expected deliver ENTRY N"
   bad_read        | "expected read N BLOCKS"
   not_one_node    | "expected one node after the command"
@@ -25,6 +27,7 @@ pub table Mistake | message: Str {
   backward_range  | "the first block comes after the last"
   no_such_node    | "there's no such node: they count from 0, and --nodes says how many there are"
   no_such_block   | "there's no such block: they count from 0, and --blocks says how many there are"
+  target_past_end | "the copy runs past the end of the disk, and --blocks says how long that is"
 }
 
 pub data BadLine { number: Size, mistake: Mistake }
@@ -52,6 +55,7 @@ fn parse_line(text: [u8], config: Config) -> Command? {
   operands = words[1..]
   match name {
     "write" => parse_write(operands, config)
+    "copy" => parse_copy(operands, config)
     "deliver" => {
       [entry, node] = operands else fail Mistake.bad_deliver
       id = parse_node(node, config)
@@ -78,6 +82,19 @@ fn parse_write(operands: [Text], config: Config) -> Command {
   range = parse_blocks(operands[0], config)
   some([byte]) = codec.from_hex(operands[1]) else fail Mistake.bad_byte
   :write(range, byte, without)
+}
+
+fn parse_copy(operands: [Text], config: Config) -> Command {
+  without = match operands {
+    [_, "to", _] => List<NodeId>()
+    [_, "to", _, "without", _, ..] => operands[4..].map(word => parse_node(word, config))
+    else => fail Mistake.bad_copy
+  }
+
+  source = parse_blocks(operands[0], config)
+  target = parse_block(operands[2], config)
+  if target + source.end - source.start > config.blocks { fail Mistake.target_past_end }
+  :copy_blocks(source, target, without)
 }
 
 fn parse_only_node(operands: [Text], config: Config) -> NodeId {

@@ -6,6 +6,8 @@ fn blocks(first: Int, last: Int) -> BlockRange { BlockRange { start: first, end:
 
 expect commands_in("write 3 0f") == [:write(blocks(3, 3), 0x0f, [])]
 expect commands_in("write 0-9 Aa without 2 1") == [:write(blocks(0, 9), 0xaa, [2, 1])]
+expect commands_in("copy 3 to 9") == [:copy_blocks(blocks(3, 3), 9, [])]
+expect commands_in("copy 0-9 to 0 without 2 1") == [:copy_blocks(blocks(0, 9), 0, [2, 1])]
 expect commands_in("deliver 70 2") == [:deliver(70, 2)]
 expect commands_in("crash 0\nrestart 1\nelect 2\n") == [:crash(0), :restart(1), :elect(2)]
 expect commands_in("read 2 4-4") == [:read(2, blocks(4, 4))]
@@ -31,6 +33,18 @@ const bad_lines: List<(Text, Mistake)> = [
   ("write 1-2-3 aa", :bad_number),
   ("write 9-10 aa", :no_such_block),
   ("write 0 aa without 1 3", :no_such_node),
+  ("copy 0 1", :bad_copy),
+  ("copy 0 to", :bad_copy),
+  ("copy 0 from 1", :bad_copy),
+  ("copy 0 to 1 2", :bad_copy),
+  ("copy 0 to 1 without", :bad_copy),
+  ("copy 0-1 to 2-3", :bad_number),
+  ("copy 1-0 to 2", :backward_range),
+  ("copy 9-10 to 0", :no_such_block),
+  ("copy 0 to 10", :no_such_block),
+  ("copy 0 to 99999999999999999999999", :no_such_block),
+  ("copy 0-2 to 8", :target_past_end),
+  ("copy 0 to 1 without 3", :no_such_node),
   ("deliver 0", :bad_deliver),
   ("deliver -1 0", :bad_number),
   ("deliver 99999999999999999999999 3", :no_such_node),
@@ -50,6 +64,6 @@ test "the first bad line is named, with its mistake" {
 }
 
 test "any bytes are either read or refused" (name: u8, rest: List<u8>) {
-  names = ["", "write ", "write 0 aa without ", "deliver ", "crash ", "read 0 "]
-  _ = parse(concat([names[name % 6], rest]), config) catch _ { return }
+  names = ["", "write ", "write 0 aa without ", "deliver ", "crash ", "read 0 ", "copy 0 to "]
+  _ = parse(concat([names[name % 7], rest]), config) catch _ { return }
 }
