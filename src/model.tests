@@ -2,7 +2,7 @@
 // with the nodes: after each line, it works out afresh what every node has, and has applied.
 
 // `first` and `last` are blocks. An entry with no write is a place that a merge left empty.
-data Written { id: Int, first: Int, last: Int, byte: u8 }
+data Written { id: Int, first: Int, last: Int, bytes: List<u8> }
 
 // `described` has the writes that stood just before the entry when it was made, the nearest first.
 data Logged { write: Written?, described: List<Written?> }
@@ -52,9 +52,46 @@ fn Model.up(self) -> List<Int> {
 fn Model.refuse(edit self, reason: Str) { @rows.push("refused: {reason}") }
 
 pub fn Model.write(edit self, first: Int, last: Int, byte: u8, without: [Int]) {
-  write = Written { id: @writes, first, last, byte }
+  write = Written { id: @writes, first, last, bytes: List.filled(last - first + 1, byte) }
   @writes += 1
   leader = @leader else return @refuse("no leader")
+  @enter(leader, write, without)
+}
+
+pub fn Model.copy_blocks(edit self, first: Int, last: Int, target: Int, without: [Int]) {
+  id = @writes
+  @writes += 1
+  leader = @leader else return @refuse("no leader")
+  log = @members[leader].log
+  var bytes = List.filled(last + 1, u8(0)), writers = List<Int?>.filled(last + 1, none)
+  for position in 0..log.size {
+    write = log[position].write else continue
+    for block in write.first..=min(write.last, last) {
+      bytes[block] = write.bytes[block - write.first]
+      writers[block] = position
+    }
+  }
+
+  for position in 0..log.size {
+    if writers[first..].has(position) and @is_in_doubt(leader, position) {
+      return @refuse("entry {position} writes the source, and may yet be dropped")
+    }
+  }
+
+  write = Written { id, first: target, last: target + last - first, bytes: bytes[first..] }
+  @enter(leader, write, without)
+}
+
+fn Model.is_in_doubt(self, leader: Int, position: Int) -> Bool {
+  if @members[leader].committed.has(position) { return false }
+  for id, member in @members {
+    if id != leader and member.joined == @term and member.misses.has(position) { return true }
+  }
+
+  false
+}
+
+fn Model.enter(edit self, leader: Int, write: Written, without: [Int]) {
   edit log = @members[leader].log
   position = log.size
   described = List.filled_by(min(@look_behind, position), back => log[position - 1 - back].write)
@@ -124,7 +161,9 @@ pub fn Model.read(edit self, id: Int, first: Int, last: Int) {
       return @rows.push("node {id} can't read {blocks}: entry {position} isn't applied")
     }
 
-    for block in write.first..=min(write.last, last) { bytes[block] = write.byte }
+    for block in write.first..=min(write.last, last) {
+      bytes[block] = write.bytes[block - write.first]
+    }
   }
 
   shown = bytes[first..].map(byte => Int(byte).hex(2)).join(" ")

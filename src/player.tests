@@ -202,23 +202,32 @@ fn random_range(edit rng: random.Rng) -> BlockRange {
   BlockRange { start, end: start + rng.between(1, longest) }
 }
 
+fn random_nodes(edit rng: random.Rng, nodes: Nodes) -> List<NodeId> {
+  List.filled_by(rng.below(nodes + 1), _ => Size(rng.below(nodes)))
+}
+
 // Most deliveries are of an entry that a write just before was without, and elections are rare
 // enough for gaps to pile up between them.
 fn random_script(seed: u64, nodes: Nodes) -> List<Line> {
   var rng = random.new(seed), writes = 0
-  List.filled_by(60, index => {
+  List.filled_by(72, index => {
     id = rng.below(nodes)
-    command: Command = match rng.below(20) {
+    command: Command = match rng.below(24) {
       0..=6 => {
         writes += 1
-        without = List.filled_by(rng.below(nodes + 1), _ => Size(rng.below(nodes)))
-        :write(random_range(edit rng), u8(writes), without)
+        :write(random_range(edit rng), u8(writes), random_nodes(edit rng, nodes))
       }
       7..=10 => :deliver(max(writes - 1 - rng.below(6), 0), id)
       11..=12 => :crash(id)
       13..=15 => :restart(id)
       16 => :elect(id)
-      else => :read(id, random_range(edit rng))
+      17..=19 => :read(id, random_range(edit rng))
+      else => {
+        writes += 1
+        source = random_range(edit rng)
+        target = rng.below(disk_blocks - (source.end - source.start) + 1)
+        :copy_blocks(source, target, random_nodes(edit rng, nodes))
+      }
     }
 
     Line { number: index + 1, command }
@@ -230,7 +239,8 @@ fn model_rows(config: Config, lines: [Line]) -> List<Text> {
   for line in lines {
     match line.command {
       :write(range, byte, without) => slow.write(range.start, range.end - 1, byte, without)
-      :copy_blocks(_, _, _) => panic("random scripts have no copies yet")
+      :copy_blocks(source, target, without) =>
+        slow.copy_blocks(source.start, source.end - 1, target, without)
       :deliver(position, id) => slow.deliver(position, id)
       :crash(id) => slow.crash(id)
       :restart(id) => slow.restart(id)
@@ -260,23 +270,35 @@ test "a script prints just what the slow model does" (
 }
 
 // What the user has been told of a write that the leader took.
-data Told { range: BlockRange, byte: u8, position: Position, fate: Fate? }
+data Told { command: Command, position: Position, fate: Fate? }
 
-// Returns each block's last acknowledged write in log order.
-fn last_acknowledged(told: Map<WriteId, Told>) -> List<WriteId?> {
-  var last = List<WriteId?>.filled(disk_blocks, none)
+data Promised { blocks: List<Block>, last_writes: List<WriteId?> }
+
+// Carries out the acknowledged commands in log order. A copy reads its source only when its turn
+// comes, so it's caught if it took a write that was dropped, or passed over one that was kept.
+fn promised(told: Map<WriteId, Told>) -> Promised {
+  var disk = Promised {
+    blocks: List.filled(disk_blocks, [u8(0); block_bytes]),
+    last_writes: List.filled(disk_blocks, none),
+  }
+
   for id in told.keys()
       .filter(id => told[id].fate == :acknowledged)
       .sorted_by(id => told[id].position) {
-    for block in told[id].range.start..told[id].range.end { last[block] = id }
+    (start, blocks) = match told[id].command {
+      :write(range, byte, _) =>
+        (range.start, List.filled(range.end - range.start, [byte; block_bytes]))
+      :copy_blocks(source, target, _) => (Int(target), copy disk.blocks[source.start..source.end])
+      else => panic("not a write")
+    }
+
+    for offset, block in blocks {
+      disk.blocks[start + offset] = block
+      disk.last_writes[start + offset] = id
+    }
   }
 
-  last
-}
-
-fn promised_disk(told: Map<WriteId, Told>) -> List<Block> {
-  last_acknowledged(told)
-    .map(last => [if last is some(id) { told[id].byte } else { 0 }; block_bytes])
+  disk
 }
 
 test "each write has one fate, and reads and the final disk have just the acknowledged ones" (
@@ -290,23 +312,22 @@ test "each write has one fate, and reads and the final disk have just the acknow
     match remark {
       :entered(id, position) => {
         :line(number) = step else panic("the last step writes nothing")
-        :write(range, byte, _) = lines[number - 1].command else panic("not a write")
-        told[id] = Told { range, byte, position, fate: none }
+        told[id] = Told { command: lines[number - 1].command, position, fate: none }
       }
       :decided(id, fate) => {
         expect told[id].fate is none
         told[id].fate = fate
       }
       :answered(_, range, :served(blocks)) => {
-        expect blocks == promised_disk(told)[range.start..range.end]
+        expect blocks == promised(told).blocks[range.start..range.end]
       }
       else => {}
     }
   })
 
   expect told.all((_, write) => write.fate is not none)
-  expect disk.bytes == promised_disk(told).flat_map(block => copy block[..])
-  expect disk.last_writes == last_acknowledged(told)
+  expect disk.bytes == promised(told).blocks.flat_map(block => copy block[..])
+  expect disk.last_writes == promised(told).last_writes
 }
 
 test "once a line has settled, more heartbeats would change nothing" (seed: u64, nodes: Nodes) {
