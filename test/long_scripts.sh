@@ -22,6 +22,18 @@ repeat 10000 'write 0-99 aa without 1 2' | play 10000 --blocks 100
 { repeat 5000 'write 0 aa without 1 2'; repeat 5000 "$(printf 'crash 1\nrestart 1')"; } | play 5000
 repeat 10000 "$(printf 'write 0 aa without 1\nelect 1\nelect 0\nread 1 0')" | play 2500
 
+# Long copies from behind a backlog of long writes, which are held back or can't be committed.
+{
+  echo 'write 1 aa without 1 2'
+  repeat 4999 'write 1-198 bb'
+  repeat 5000 'copy 0-199 to 200'
+} | play 10000 --blocks 400
+{
+  printf 'crash 1\ncrash 2\n'
+  repeat 9998 "$(printf 'write 0 aa\ncopy 0-98 to 1')"
+} | play 9998 --blocks 100
+{ repeat 5000 'write 1-198 aa without 1 2'; repeat 5000 'copy 0-199 to 0'; } | play 5000 --blocks 200
+
 # Half of the nodes join late, one at a time, while the other half lack every entry.
 {
   seq -f 'crash %g' 51 100
