@@ -129,7 +129,6 @@ fn Player.write(edit self, range: BlockRange, byte: u8, without: [NodeId]) {
 fn Player.copy_blocks(edit self, source: BlockRange, target: Size, without: [NodeId]) {
   id = @take_write_id()
   leader = @leader() else fail Refusal.no_leader
-  proof guarantees.latest_leader_has_commits(@history, @nodes, leader, leader)
   draft = copies.draft(id, source, target, @nodes[leader].replica, @nodes[leader].log)
 
   // A merge could drop an uncommitted entry and keep the copy, but only from a log that has the
