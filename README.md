@@ -85,21 +85,28 @@ can change. With this in story.txt,
 |-|-|
 | `write BLOCKS XX` | Fills the blocks, such as `3` or `3-9`, with a hex byte. Writes count from 0, refused ones too. |
 | `write BLOCKS XX without N...` | The same, but those followers miss the entry until it's delivered, or they join a newly elected leader. |
+| `copy BLOCKS to TARGET` | Gives the blocks from TARGET on what BLOCKS hold just before, even if the two overlap. It's one write, with the target as its blocks, and takes `without N...` too. |
 | `deliver ENTRY N` | Stops withholding the entry from node N. |
 | `crash N`, `restart N` | Takes the node down, or brings it back. |
 | `elect N` | Makes N the leader of the next term. It merges its log with those of the lowest-numbered other nodes that are up, just enough for a majority. |
 | `read N BLOCKS` | Prints a byte for each block of N's own disk, or names the earliest entry of the leader's log that writes any of them and that N hasn't applied. |
 
 Blank lines and those starting with `#` are skipped. If any line is bad, only an error is printed,
-which names the first. `elect` and `read` are refused if the node is down, `write` and `read` if
-there's no leader, and `elect` and `read` if no majority is up.
+which names the first. `elect` and `read` are refused if the node is down, `write`, `copy` and
+`read` if there's no leader, and `elect` and `read` if no majority is up.
+
+A copy is also refused while the last write to one of its source's blocks is unacknowledged and
+withheld from a follower, since a new leader could drop that write and keep the copy. It names the
+earliest: `refused: entry 1 writes the source, and may yet be dropped`. Deliver that entry, and copy
+again.
 
 After a line's own output come the writes that were acknowledged, or dropped by a merge. Then come
 those that each node holds back, or applies after holding back or ahead of other entries. The last
 step, `end`, restarts every node, delivers everything, and elects node 0 if nobody leads.
 
 Ten thousand lines take under 0.1 seconds on a few nodes, and about 2 on 301. Each block of each
-write stays in memory, so 10,000 writes of 1,000 blocks take about a second and 320 MB.
+write stays in memory, so 10,000 writes or copies of 1,000 blocks take about a second and 320 MB.
+Such long ones take a minute or so on 301 nodes.
 
 ## How it works
 - **Committing** (src/nodes.stet). The leader gives each write a place in the log, and a summary of
@@ -115,6 +122,10 @@ write stays in memory, so 10,000 writes of 1,000 blocks take about a second and 
 - **Scripts** (src/player.stet). A message to a node that's down, or about an entry that's withheld,
   waits in src/relay.stet until it can get through, or its leader goes. A read (src/reads.stet)
   looks straight at the leader's log, with no messages.
+- **Copies** (src/copies.stet). The leader works out the source's bytes from its disk and the rest
+  of its log, and enters them as a plain write. So no node needs the source to apply a copy. To
+  decide whether to refuse one, the player looks at what the script is withholding. Nodes on a real
+  network couldn't, and would have to wait for any uncommitted write that the copy takes.
 
 ## What's proved
 Of the whole cluster, at every moment of any run or script, whatever crashes and whatever the
@@ -142,6 +153,12 @@ Of a read that a script doesn't refuse (src/reads.stet):
   blocks. Otherwise it names the earliest such entry.
 - An answer gives each block's last write in the leader's log, or zeros if there's none. That log
   has every acknowledged write, and the node has applied each write that the answer shows.
+
+Of the write that's made for a copy (src/copies.stet):
+- It covers just the target. It has, in order, each source block's last write in the leader's log,
+  or zeros if there's none.
+- Those bytes stay right whichever earlier entries are dropped, so long as the entries that gave
+  them are kept. Each of those is either committed, or is looked at before the copy is taken.
 
 Of each node's log and votes (src/logs.stet and src/nodes.stet):
 - A leader takes every write that fits the disk. A new one goes at the end of its log, with a
@@ -184,13 +201,17 @@ log, record the step in its `history`.
 - That a script reports each write as acknowledged in the step that commits it, and that one
   reported as dropped never comes back. So it's tested, and not proved, that reads and final disks
   show no write but those that were reported as acknowledged.
+- That a copy is refused just when an uncommitted entry that it takes bytes from is withheld, and
+  that otherwise it never outlasts that entry. The referee sees a copy only as the write that was
+  made for it.
 - How a script is read, what it refuses, whose logs it merges, and that each line settles.
 - The report, its counts, and the exit codes. No options break a rule, so the tests of exit code 1
   give the command a simulation that fails.
 
 The tests use hand-made changes of leader, and random runs with crashes and faulty networks. One
 works out each run's final disk for itself, from the clients' writes. Random scripts are compared,
-line by line, with a slow model (src/model.tests).
+line by line, with a slow model (src/model.tests). Their reads and final disks are also compared
+with the acknowledged writes and copies, carried out afresh in log order.
 
 ## What's checked at run time
 A referee (src/referee.stet) watches every run and script, and ends it at the first broken rule. It
