@@ -301,18 +301,14 @@ fn promised(told: Map<WriteId, Told>) -> Promised {
   disk
 }
 
-test "each write has one fate, and reads and the final disk have just the acknowledged ones" (
-  seed: u64,
-  nodes: Nodes,
-  look_behind: LookBehind,
-) {
-  lines = random_script(seed, nodes)
+fn expect_promises_kept(lines: [Line], config: Config) {
   var told = Map<WriteId, Told>()
-  disk = play(Config { nodes, blocks: disk_blocks, look_behind }, lines, (step, remark) => {
+  disk = play(config, lines, (step, remark) => {
     match remark {
       :entered(id, position) => {
         :line(number) = step else panic("the last step writes nothing")
-        told[id] = Told { command: lines[number - 1].command, position, fate: none }
+        line = lines.first_where(line => line.number == number) else panic("no such line")
+        told[id] = Told { command: line.command, position, fate: none }
       }
       :decided(id, fate) => {
         expect told[id].fate is none
@@ -328,6 +324,35 @@ test "each write has one fate, and reads and the final disk have just the acknow
   expect told.all((_, write) => write.fate is not none)
   expect disk.bytes == promised(told).blocks.flat_map(block => copy block[..])
   expect disk.last_writes == promised(told).last_writes
+}
+
+test "each write has one fate, and reads and the final disk have just the acknowledged ones" (
+  seed: u64,
+  nodes: Nodes,
+  look_behind: LookBehind,
+) {
+  expect_promises_kept(random_script(seed, nodes), Config {
+    nodes,
+    blocks: disk_blocks,
+    look_behind,
+  })
+}
+
+// Random scripts seldom drop a write and keep a copy of it, so this tries each way to.
+test "a copy is right, whoever misses it or its source, and whoever leads next" {
+  commands = [
+    "write 0-1 11",
+    each("crash 1", "crash 1\ncrash 2", ""),
+    "write 1 22{each("", " without 1", " without 2", " without 1 2")}",
+    "copy 0-1 to 2{each("", " without 2", " without 1 2")}",
+    each("deliver 1 2", "deliver 2 2", "restart 2"),
+    "crash 0\nrestart 1\nrestart 2",
+    each("elect 1", "restart 0\nelect 2"),
+    "read 1 0-3",
+  ]
+
+  config = Config { nodes: 3, blocks: disk_blocks, look_behind: 4 }
+  expect_promises_kept(script.parse(commands.join("\n"), config), config)
 }
 
 test "once a line has settled, more heartbeats would change nothing" (seed: u64, nodes: Nodes) {
