@@ -158,7 +158,8 @@ Of the write that's made for a copy (src/copies.stet):
 - It covers just the target. It has, in order, each source block's last write in the leader's log,
   or zeros if there's none.
 - Those bytes stay right whichever earlier entries are dropped, so long as the entries that gave
-  them are kept. Each of those is either committed, or is looked at before the copy is taken.
+  them are kept. It comes with an exact list of those that aren't committed. Refusing the copy
+  because of them is only tested.
 
 Of each node's log and votes (src/logs.stet and src/nodes.stet):
 - A leader takes every write that fits the disk. A new one goes at the end of its log, with a
