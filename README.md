@@ -149,24 +149,24 @@ Of each node's disk, whatever order entries are committed in (src/replica.stet):
   to be beyond its summary just when it's such a gap.
 
 Of a read that a script doesn't refuse (src/reads.stet):
-- It's answered unless the node hasn't applied an entry of the leader's log that writes one of its
-  blocks. Otherwise it names the earliest such entry.
+- It's answered only if the node has applied every entry of the leader's log that writes one of its
+  blocks. Otherwise it names the earliest that's unapplied, and nothing else stops it. That second
+  part relies on `Replica.has_applied` overlooking no applied entry, which is only tested.
 - An answer gives each block's last write in the leader's log, or zeros if there's none. That log
   has every acknowledged write, and the node has applied each write that the answer shows.
 
-Of the write that's made for a copy (src/copies.stet):
-- It covers just the target. It has, in order, each source block's last write in the leader's log,
-  or zeros if there's none.
-- Those bytes stay right whichever earlier entries are dropped, so long as the entries that gave
-  them are kept. It comes with an exact list of those that aren't committed. Refusing the copy
-  because of them is only tested.
+Of a copy (src/copies.stet):
+- It writes just the target. It takes, in order, each source block's last write in the leader's log,
+  acknowledged or not, or zeros if there's none.
+- Those bytes stay right so long as the writes that they came from are kept, whichever others are
+  dropped. That a copy is never kept without those writes is only tested.
 
 Of each node's log and votes (src/logs.stet and src/nodes.stet):
 - A leader takes every write that fits the disk. A new one goes at the end of its log, with a
   summary that has the exact ranges of the entries just before it, as many as it's set to look
   behind.
-- A merge leaves no holes. Wherever a log of the newest term has an entry, it takes one from such a
-  log, and elsewhere it writes nothing.
+- A merge leaves no holes. Of the voters' logs, it uses only those of the newest term. It keeps an
+  entry wherever one of them has one, and puts an empty entry in each hole that's left.
 - A node never goes back a term, or changes its vote within one. A message of an earlier term
   changes nothing, and gets no answer unless it's a heartbeat, whose sender is told the later term.
 
@@ -189,6 +189,8 @@ log, record the step in its `history`.
 - A crash is `Node.crash`, which comes between steps and loses nothing that's saved (NOTES.md).
 - They end at each node's blocks, and at the answer that a client hears. Turning those into the
   report is only tested.
+- The proofs of reads and copies begin once the node and the blocks are chosen. That those are the
+  ones on the script's line, and that the copy is then put in the log, is only tested.
 
 ## What's only tested
 - That leaders get elected, that writes get committed and acknowledged, and that every node catches
@@ -202,9 +204,8 @@ log, record the step in its `history`.
 - That a script reports each write as acknowledged in the step that commits it, and that one
   reported as dropped never comes back. So it's tested, and not proved, that reads and final disks
   show no write but those that were reported as acknowledged.
-- That a copy is refused just when an uncommitted entry that it takes bytes from is withheld, and
-  that otherwise it never outlasts that entry. The referee sees a copy only as the write that was
-  made for it.
+- That a copy is refused just when a write that it would take bytes from is unacknowledged and
+  withheld. The referee sees a copy only as a write, and doesn't compare it with its source.
 - How a script is read, what it refuses, whose logs it merges, and that each line settles.
 - The report, its counts, and the exit codes. No options break a rule, so the tests of exit code 1
   give the command a simulation that fails.
@@ -220,4 +221,5 @@ checks a leader's voters against the votes that were sent, and looks in the node
 majority when an entry is first committed. It checks that the nodes commit the same entries, that
 those are the clients' writes, and that each is acknowledged only after that. It also checks the
 order in which each node applies them, and each byte of the final disks. It's proved that no run or
-script succeeds without that last check. The referee itself is only tested.
+script succeeds without calling that last check, but not that the check is given every disk. The
+referee itself is only tested.
