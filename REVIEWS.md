@@ -1,5 +1,54 @@
 # Reviews
 
+## 2027-01-09, of 6007b2a
+A second look at the same code. One more bug, a slowdown on large clusters. No wrong disk or read,
+lost write or panic was seen. The bug and the questions of the review below are still open.
+
+### Bug: on 301 nodes, electing nodes that are far behind takes over a minute
+Just under half of the nodes miss 9,400 one-block writes. Then the leader crashes again and again,
+and each time one of those nodes comes back and takes over. The script has 10,000 lines and no copy:
+
+    {
+      seq -f 'crash %g' 151 300
+      yes 'write 0 aa' | head -n 9400
+      leader=0
+      for n in $(seq 151 300); do
+        printf 'crash %s\nrestart %s\nelect %s\n' $leader $n $n
+        leader=$n
+      done
+    } > story.txt
+    tmp/main --script story.txt --nodes 301 > /dev/null
+
+**The right answer** is to finish in seconds. README.md says that ten thousand lines take "about 2
+on 301" nodes, and the ticket for scripts (ebb3a71) says "seconds at most". With each `restart`
+moved ahead of its `crash`, the script takes 1.4 s and leaves the same disk.
+
+**The program** took 72 s and 74 s in two runs, and a release build took 62 s. Its final disk was
+right. It takes a large cluster: the same shape takes 7 s on 101 nodes, and 0.7 s on 31.
+
+### For the owner to decide
+- **May `--look-behind` change how many entries a merge "recovered"?** NOTES.md says that it
+  "changes only when writes are applied". But `--seed 452 --crashes 10 --lost 40` reports `6
+  recovered` at 1310 ms, and `5 recovered` with `--look-behind 0`. That count differed for 118 of
+  20,000 seeds with those options. It could only mislead someone who compares two timelines.
+
+### What was tried
+- 15,000 random scripts of 100 to 400 lines, on 2 to 25 nodes, with summaries from 0 to the longest
+  allowed, against another new model. Every line matched, in `stet build`'s program and in a
+  release. About 7,100 had a copy refused for its source, and 6,800 had a dropped write.
+- That old inputs "play as before". The 5,000 of those scripts that had no copy gave the same output
+  at a3d19e8, before copies. So did 2,000 seeded runs at 4effe0b, before scripts.
+- Those seeded runs, on 2 to 200 nodes with up to 300 crashes, again with `--quiet` and with
+  `--look-behind 0`. Apart from overtakes, only the count above changed. In the timelines, no node
+  acted while it was down, or overtook beyond its summary or past a write shown to overlap.
+- Seeded runs with up to 50,001 nodes, 400,000 clients, 100,000 crashes or a million writes. None got
+  stuck, and the slowest took 40 s, for 133 million messages.
+- 12 shapes of long script, each on 31, 101 and 301 nodes: late joiners, rolling elections, and
+  writes and copies with no majority. Apart from the bug, the slowest took 13 s.
+- Odd file names, repeated and misspelled options, UTF-16, and sizes too large for memory (exit 102).
+  A script cut short, replaced during its run, or with the output appended to it. A closed or
+  non-blocking output, and a reader that paused for 100 s.
+
 ## 2027-01-09, of 9960cc5
 One bug, a slowdown. No wrong answer, lost write or panic was seen.
 
