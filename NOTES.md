@@ -1,11 +1,7 @@
 # Notes
 
 ## Open questions about the spec
-- **What should a copy do if its source's last write is unacknowledged, and withheld from a
-  follower?** We refuse it: `refused: entry 1 writes the source, and may yet be dropped`. A new
-  leader could keep the copy and drop that write, or keep both, so neither the new bytes nor the old
-  are sure to meet rule 8. The alternative is for each node to read the source as it applies the
-  copy. Then a copy would wait for writes outside its target, which no other write does.
+None.
 
 ## Rules that must always hold
 1. Writes that share a block reach every disk in log order, and each reaches it once.
@@ -62,6 +58,8 @@ In a script:
   any.
 - A leader that has lost its majority still leads, and takes writes and copies. One that crashes
   doesn't lead when it restarts.
+- A copy's refusal while its source's last write is unacknowledged and withheld from a follower is a
+  rule of scripts only. It needn't work on a real network.
 - A copy may take the bytes of a write that's unacknowledged only because too few nodes are up. It's
   then never acknowledged before that write, and is dropped if that write is.
 - The next term is the one after the latest that any node has reached, even for a node that was down
