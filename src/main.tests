@@ -467,6 +467,49 @@ test "a script with a bad line prints only an error, which names the first" with
   })
 }
 
+test "a CR alone ends a line, even a comment" with scenarios {
+  story = "# a scan\rwrite 0 aa\rread 1 0\r"
+  stdout = """
+    line 2: write 0 is entry 0
+    line 2: write 0 is acknowledged
+    line 3: node 1 reads block 0: aa
+
+    Every disk matches the committed writes applied in order, byte for byte:
+         0  aaaaaaaaaaaaaaaaaaaaaaaaaaaaaaaa  write 0
+         1  00000000000000000000000000000000  never written
+
+    """
+
+  expect_script(story, "--blocks 2", stdout)
+}
+
+test "one script may mix LF, CR LF and CR, and each ends one line" with scenarios {
+  story = "write 0 aa\r\n# a note\rwrite 1 bb\r\r\nread 1 0-1\n\rread 2 1"
+  stdout = """
+    line 1: write 0 is entry 0
+    line 1: write 0 is acknowledged
+    line 3: write 1 is entry 1
+    line 3: write 1 is acknowledged
+    line 5: node 1 reads blocks 0-1: aa bb
+    line 7: node 2 reads block 1: bb
+
+    Every disk matches the committed writes applied in order, byte for byte:
+         0  aaaaaaaaaaaaaaaaaaaaaaaaaaaaaaaa  write 0
+         1  bbbbbbbbbbbbbbbbbbbbbbbbbbbbbbbb  write 1
+
+    """
+
+  expect_script(story, "--blocks 2", stdout)
+}
+
+test "an error's line number counts each kind of line end" with scenarios {
+  mistake = "expected write BLOCKS XX, or write BLOCKS XX without N..."
+  with_tool(() => {
+    expect run_script("# a scan\rwrite 0 aa\r\nwrite 1\rbb\n", "--blocks 2")
+      == CommandResult { exit_code: 2, stderr: "overtake: line 3: {mistake}\n" }
+  })
+}
+
 test "a script refuses the options of a run from a seed, even at their defaults" with scenarios {
   option = each(
     "--seed 1",
