@@ -18,6 +18,37 @@ test "blank lines and comments are skipped, but counted" {
   expect parse(file, config) == [Line { number: 5, command: :crash(1) }]
 }
 
+table Content | text: Str {
+  empty       | ""
+  spaces      | " \t"
+  comment     | "# crash 0"
+  command     | "crash 1"
+}
+
+table Ending | text: Str {
+  lf         | "\n"
+  cr_lf      | "\r\n"
+  cr         | "\r"
+}
+
+test "no command is skipped or misnumbered, however the lines end" (
+  drawn: List<(Content, Ending)>,
+) {
+  var file = "", number = 1, expected = List<Line>()
+  for (content, ending) in drawn {
+    if content is :command { expected.push(Line { number, command: :crash(1) }) }
+    file.add(content.text)
+
+    // An LF straight after a CR only completes that line's end.
+    if not (file.ends_with("\r") and ending is :lf) { number += 1 }
+    file.add(ending.text)
+  }
+
+  expect parse(file, config) == expected
+  expect parse("{file}elect 2", config) == expected + [Line { number, command: :elect(2) }]
+  expect parse("{file}nonsense", config) fails BadLine { number: found, .. } and found == number
+}
+
 const bad_lines: List<(Text, Mistake)> = [
   ("Write 0 aa", :unknown_command),
   ("write 0", :bad_write),
