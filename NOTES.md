@@ -17,6 +17,7 @@ None.
    acknowledged writes applied in log order. There a copy gives its target what the acknowledged
    writes before it left in its source.
 9. A copy changes no block outside its target.
+10. No command in a script is skipped because of how its lines end.
 
 ## Other rules
 - An entry that has arrived, but isn't known to be committed, is still a gap. A later leader may
@@ -50,7 +51,9 @@ In a run from a seed:
 
 In a script:
 - Spaces and tabs separate words, and may come before a command or a `#`. A comment takes a whole
-  line. Lines may end in CR LF, and a byte-order mark is skipped.
+  line, and a byte-order mark is skipped.
+- A line ends at LF, at CR LF, or at a CR with no LF after it, even in a comment. One file may mix
+  them, and each is one line end for the line numbers.
 - Numbers are plain digits, a range can't run backward, and XX is two hex digits in either case.
 - `without` has no effect on the node that leads.
 - `deliver` to a node that's down takes effect when it restarts, if that leader still leads.

@@ -36,8 +36,9 @@ const byte_order_mark: [u8] = [0xef, 0xbb, 0xbf]
 
 // Fails at the first bad line. It takes bytes, so that a comment may be in any encoding.
 pub fn parse(file: [u8], config: Config) -> List<Line> {
+  contents = with_lf_endings(file.strip_prefix(byte_order_mark) else file)
   var lines = List<Line>(), number = 0
-  for text in (file.strip_prefix(byte_order_mark) else file).split('\n') {
+  for text in contents.split('\n') {
     number += 1
     found = parse_line(text, config) catch mistake { fail BadLine { number, mistake } }
     if found is some(command) { lines.push(Line { number, command }) }
@@ -45,6 +46,9 @@ pub fn parse(file: [u8], config: Config) -> List<Line> {
 
   lines
 }
+
+// A line ends at LF, at CR LF, or at a CR with no LF after it.
+fn with_lf_endings(text: [u8]) -> List<u8> { text.replace("\r\n", "\n").replace("\r", "\n") }
 
 // Returns none for a line that asks for nothing.
 fn parse_line(text: [u8], config: Config) -> Command? {
