@@ -37,6 +37,56 @@ test "a run reports its crashes, merges and overtakes, and the final disk" with 
   })
 }
 
+test "a write that the new leader already has in its place isn't counted as recovered"
+    with scenarios {
+  stdout = """
+    Seed 1734: 3 nodes, 6 blocks of 16 bytes, summaries of 4 entries.
+        16 ms  node 2 crashes
+        50 ms  node 0 crashes
+       197 ms  node 0 restarts
+       284 ms  node 2 restarts
+       347 ms  node 1 leads term 2, after merging the logs of nodes 1, 2 (0 recovered, 0 left empty)
+       383 ms  node 1, a leader, crashes
+       469 ms  node 0 leads term 3, after merging the logs of nodes 0, 2 (0 recovered, 3 left empty)
+       561 ms  node 1 restarts
+       640 ms  node 0, a leader, crashes
+       686 ms  node 2 crashes
+       697 ms  node 0 restarts
+       882 ms  node 1 leads term 4, after merging the logs of nodes 0, 1 (5 recovered, 3 left empty)
+      1017 ms  node 2 restarts
+      1080 ms  node 0 crashes
+      1234 ms  node 0 restarts
+
+    Writes:    8 committed, in a run of 1234 ms
+    Leaders:   3 elected
+    Crashes:   6
+    Messages:  845 sent, 339 lost, 39 late, 5 repeated
+    Overtakes: none
+
+    Every disk matches the committed writes applied in order, byte for byte:
+         0  00000000000000000000000000000000  never written
+         1  00000000000000000000000000000000  never written
+         2  b7cef1d318954ad5f5a76a43f19c79d1  write 4
+         3  ae2a36639bb053da26ea00ffc5d76aba  write 3
+         4  c2dd19ae4d7b62b61e9ec2a92ded129d  write 3
+         5  a81077fcd5aed8ac8f219755ac72e571  write 3
+
+    """
+
+  with_tool(() => {
+    expect run_command("--seed 1734 --crashes 6 --lost 40 --writes 8 --blocks 6")
+      == CommandResult { stdout }
+  })
+}
+
+test "a merge recovers as many writes with summaries as without" with scenarios {
+  with_tool(() => {
+    stdout = run_command("--seed 452 --crashes 10 --lost 40 --look-behind {each(0, 4)}").stdout
+    row = stdout.lines().first_where(line => line.contains(" 1310 ms ")) else panic("no merge")
+    expect row.contains("(5 recovered")
+  })
+}
+
 test "--quiet leaves out only the timeline" with scenarios {
   with_tool(() => {
     expected = small_report.lines().filter(line => not line.contains(" ms  node "))
