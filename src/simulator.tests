@@ -150,6 +150,32 @@ test "summaries make no difference to the messages or the disks" (
     == (second.duration, second.traffic, second.disks)
 }
 
+fn timeline_without_overtakes(plan: Plan) -> List<(Millis, Note)> {
+  var timeline = List<(Millis, Note)>()
+  _ = run(plan, (time, note) => if note is not :overtook(_) { timeline.push((time, note)) })
+  timeline
+}
+
+// It takes many crashes and losses for one write to enter the logs of several leaders.
+test "summaries change nothing in a timeline but its overtakes" (
+  seed: u64,
+  look_behind: LookBehind,
+) {
+  for round in 0..5 {
+    plan = Plan {
+      ..usual,
+      seed: seed +% u64(round),
+      config: Config { ..usual.config, look_behind: 0 },
+      writes: 20,
+      crashes: 30,
+      faults: Faults { lost: 55 },
+    }
+
+    with_summaries = Plan { ..plan, config: Config { ..plan.config, look_behind } }
+    expect timeline_without_overtakes(with_summaries) == timeline_without_overtakes(plan)
+  }
+}
+
 test "the network is mended only if nothing gets through" {
   expect not notes_of(usual).has(:network_mended)
   expect notes_of(Plan { ..usual, faults: Faults { lost: 100 } })[0] == :network_mended
