@@ -33,9 +33,12 @@ prints
          6  34e95698a4e5fe205d7768ea4f2036ba  write 4
          7  00bf4e8d077872015263ca32fad01d2d  write 4
 
-An entry's number is its place in the log, and a write's is the order in which clients made it. A
-merge has *recovered* the entries that only other voters had, and *left empty* the places where it
-found no write.
+An entry's number is its place in the log, and a write's is the order in which clients made it.
+
+A merge counts places in the merged log, from the first that the new leader didn't know to be
+committed. A place is *recovered* if it holds a write that the leader's own log didn't have in that
+place. It's *left empty* if it holds no write, even if an earlier merge left it so. Summaries play
+no part in either count, so `--look-behind` changes nothing in a seed's timeline but the overtakes.
 
     tmp/main --help                                  # lists the options
     tmp/main --look-behind 0                         # keeps to log order, so nothing overtakes

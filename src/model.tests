@@ -133,7 +133,7 @@ pub fn Model.elect(edit self, id: Int) {
     if not @members[id].applied.has(position) { is_past_gap = true }
     if log[position].write is none {
       if is_past_gap { empty += 1 }
-    } else if @members[id].log.get(position) != log[position] {
+    } else if @members[id].log.get(position)?.write != log[position].write {
       recovered += 1
     }
   }

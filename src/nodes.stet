@@ -29,8 +29,8 @@ pub type Event =
 
 pub type Refusal = not_leader | outside_disk
 
-// `recovered` counts the entries that only other voters had, and `fillers` the entries that write
-// nothing, both from the leader's first gap on.
+// `recovered` counts the writes that the leader's own log didn't have in their places, and
+// `fillers` the entries that write nothing, both from the leader's first gap on.
 pub data Election { term: Term, voters: List<NodeId>, recovered: Size, fillers: Size }
 
 type Holders = Map<Position, Set<NodeId>>  // Who has stored each uncommitted entry.
@@ -328,7 +328,13 @@ fn describe_election(leader: NodeId, votes: Map<NodeId, Tail>, merged: Tail) -> 
   var recovered = 0, fillers = 0
   for offset, held in merged.entries {
     entry = held else panic("a merge leaves no holes")
-    if entry.write is none { fillers += 1 } else if own.get(offset) != held { recovered += 1 }
+
+    // Two leaders may have put one write in the same place, with different summaries.
+    if entry.write is none {
+      fillers += 1
+    } else if own.get(offset)?.write?.id != entry.write?.id {
+      recovered += 1
+    }
   }
 
   Election { term: merged.term, voters: votes.keys().sorted(), recovered, fillers }
