@@ -508,6 +508,20 @@ test "a new leader hands over its whole log" with scenarios {
   expect_script(story, "--blocks 3 --look-behind 0", stdout)
 }
 
+test "a write that's never delivered is on every disk at the end" with scenarios {
+  story = "write 0 aa without 2\n"
+  stdout = """
+    line 1: write 0 is entry 0
+    line 1: write 0 is acknowledged
+
+    Every disk matches the committed writes applied in order, byte for byte:
+         0  aaaaaaaaaaaaaaaaaaaaaaaaaaaaaaaa  write 0
+
+    """
+
+  expect_script(story, "--blocks 1", stdout)
+}
+
 test "a script with a bad line prints only an error, which names the first" with scenarios {
   story = "write 0 aa\n# The next one runs past the end.\nwrite 3-4 bb\ncrash 3\n"
   mistake = "there's no such block: they count from 0, and --blocks says how many there are"

@@ -1,6 +1,7 @@
 import ./entries { Block }
 import ./model { Model }
 import ./nodes { Count }
+import ./referee { Violation }
 import ./report
 import ./samples { LookBehind, disk_blocks }
 
@@ -142,6 +143,28 @@ test "a refused read gives the first reason that fits" {
   expect rows_for("line 3", commands) == ["refused: node 1 is down"]
   expect rows_for("line 4", commands) == ["refused: no leader"]
   expect rows_for("line 3", ["crash 1", "crash 2", "read 0 0"]) == ["refused: no majority"]
+}
+
+// Plays a script as far as its last check.
+fn played(config: Config, lines: [Line]) -> Player {
+  var player = Player(config)
+  player.start()
+  for line in lines {
+    player.obey(line.command) catch Refusal(_) {}
+    _ = player.end_step()
+  }
+
+  player.mend()
+  _ = player.end_step()
+  player
+}
+
+test "a script fails if any node's disk is wrong at the end" {
+  config = Config { nodes: 3, blocks: 1, look_behind: 4 }
+  id = each(0..3)
+  var player = played(config, script.parse("write 0 aa without 2", config))
+  player.nodes[id] = Node(id, config, random.new(0))
+  expect player.finish() fails Violation(:disk_differs(id))
 }
 
 // Copies

@@ -100,6 +100,12 @@ test "a write is applied once, after its commit, and only overtakes where that's
   expect referee.apply(2, [2, 0]) fails :out_of_order(2, 0)
 }
 
+test "a disk that's left out of the last check doesn't pass for a right one" {
+  given = each(0..3)
+  blank = List.filled(disk_blocks * block_bytes, u8(0))
+  expect new_referee().check_disks(List.filled(given, blank)) fails _
+}
+
 test "one wrong byte on one disk is noticed" {
   var referee = new_referee()
   for node in 0..3 {
