@@ -60,6 +60,9 @@ type Player {
 // stuck.
 pub fn play<E>(config: Config, lines: [Line], tell: fn(Step, Remark) fails E) -> FinalDisk {
   claim if succeeds { Referee.check_disks returned _ }
+  claim if succeeds {
+    any Player.finish(_) returned disk { disk == result }
+  }
 
   var player = Player(config)
   player.start()
@@ -96,6 +99,12 @@ fn Player.mend(edit self) {
 }
 
 fn Player.finish(self) -> FinalDisk {
+  // The disk that's reported is the right one, and every node has it.
+  claim if succeeds {
+    result.bytes == @referee.expected_disk()
+      and every node in @nodes { node.replica.bytes() == result.bytes }
+  }
+
   if not (@undecided.is_empty() and @referee.all_caught_up()) { fail Stuck {} }
   disks = @nodes.map(node => node.replica.bytes())
   @referee.check_disks(disks)

@@ -161,10 +161,8 @@ pub fn Referee.last_write_to(self, node: NodeId, block: Int) -> WriteId? {
 // Returns whether every node has applied every committed entry.
 pub fn Referee.all_caught_up(self) -> Bool { @views.all(view => view.applied_prefix == @log.size) }
 
-// Compares each node's disk with the committed writes, applied in order to a row of zero bytes.
-pub fn Referee.check_disks(self, disks: [List<u8>]) {
-  require @all_caught_up()
-
+// Returns the committed writes, applied in order to a row of zero bytes.
+pub fn Referee.expected_disk(self) -> List<u8> {
   var expected = List.filled(@config.blocks * block_bytes, u8(0))
   for entry in @log {
     write = entry?.write else continue
@@ -173,6 +171,16 @@ pub fn Referee.check_disks(self, disks: [List<u8>]) {
     }
   }
 
+  expected
+}
+
+// The last check of a run or a script. It takes each node's disk, in order.
+pub fn Referee.check_disks(self, disks: [List<u8>]) {
+  require @all_caught_up()
+  claim succeeds
+    == (disks.size == @config.nodes and every disk in disks { disk == @expected_disk() })
+
+  expected = @expected_disk()
   for node, disk in disks {
     if disk != expected { fail Violation.disk_differs(node) }
   }

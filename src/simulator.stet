@@ -81,6 +81,9 @@ type Simulation {
 // Passes each note to `tell` as it happens. Fails if a rule is broken, or the cluster is stuck.
 pub fn run<E>(plan: Plan, tell: fn(Millis, Note) fails E) -> Outcome {
   claim if succeeds { Referee.check_disks returned _ }
+  claim if succeeds {
+    any Simulation.finish(_) returned outcome { outcome == result }
+  }
 
   var simulation = Simulation(plan)
   simulation.start()
@@ -120,6 +123,13 @@ fn Simulation.is_over(self) -> Bool {
 }
 
 fn Simulation.finish(self) -> Outcome {
+  // Each node's disk is reported, and is the right one.
+  claim if succeeds {
+    result.disks.size == @nodes.size and every id, node in @nodes {
+      node.replica.bytes() == result.disks[id] and result.disks[id] == @referee.expected_disk()
+    }
+  }
+
   disks = @nodes.map(node => node.replica.bytes())
   @referee.check_disks(disks)
   Outcome {
