@@ -18,6 +18,7 @@ None.
    writes before it left in its source.
 9. A copy changes no block outside its target.
 10. No command in a script is skipped because of how its lines end.
+11. A script never says that every disk matches while some node's disk doesn't.
 
 ## Other rules
 - An entry that has arrived, but isn't known to be committed, is still a gap. A later leader may

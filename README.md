@@ -225,5 +225,6 @@ checks a leader's voters against the votes that were sent, and looks in the node
 majority when an entry is first committed. It checks that the nodes commit the same entries, that
 those are the clients' writes, and that each is acknowledged only after that. It also checks the
 order in which each node applies them, and each byte of the final disks. It's proved that no run or
-script succeeds without calling that last check, but not that the check is given every disk. The
-referee itself is only tested.
+script succeeds unless that last check has passed, and that every node then has the disk that the
+referee expects, which is the one that's handed to the report. How the referee works that disk out,
+and its other checks, are only tested.

@@ -174,6 +174,7 @@ const broken_rules: List<(Violation, Text)> = [
   (:beyond_summary(1, 8), "node 1 applied entry 8 past a gap beyond its summary"),
   (:out_of_order(1, 8), "node 1 applied entry 8 after a later one that overlaps it"),
   (:disk_differs(1), "node 1's disk isn't the committed writes applied in order"),
+  (:disks_unchecked, "the last check wasn't given one disk for each node"),
 ]
 
 const report_so_far = """

@@ -20,6 +20,7 @@ pub type Violation =
   | beyond_summary(NodeId, Position)
   | out_of_order(NodeId, Position)
   | disk_differs(NodeId)
+  | disks_unchecked
 
 type Progress = gap | committed | applied
 
@@ -180,6 +181,7 @@ pub fn Referee.check_disks(self, disks: [List<u8>]) {
   claim succeeds
     == (disks.size == @config.nodes and every disk in disks { disk == @expected_disk() })
 
+  if disks.size != @config.nodes { fail Violation.disks_unchecked }
   expected = @expected_disk()
   for node, disk in disks {
     if disk != expected { fail Violation.disk_differs(node) }

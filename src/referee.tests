@@ -103,7 +103,7 @@ test "a write is applied once, after its commit, and only overtakes where that's
 test "a disk that's left out of the last check doesn't pass for a right one" {
   given = each(0..3)
   blank = List.filled(disk_blocks * block_bytes, u8(0))
-  expect new_referee().check_disks(List.filled(given, blank)) fails _
+  expect new_referee().check_disks(List.filled(given, blank)) fails :disks_unchecked
 }
 
 test "one wrong byte on one disk is noticed" {

@@ -135,5 +135,6 @@ pub fn describe_violation(violation: Violation) -> Text {
     :beyond_summary(node, at) => "node {node} applied entry {at} past a gap beyond its summary"
     :out_of_order(node, at) => "node {node} applied entry {at} after a later one that overlaps it"
     :disk_differs(node) => "node {node}'s disk isn't the committed writes applied in order"
+    :disks_unchecked => "the last check wasn't given one disk for each node"
   }
 }
