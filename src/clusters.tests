@@ -29,6 +29,9 @@ fn Cluster.collect(edit self, id: NodeId) {
     @referee.watch(@nodes, id, event)
     match event {
       :sent(message) => @in_flight.push(message)
+      :broadcast(broadcast) => for to in 0..@nodes.size {
+        if to != id { @in_flight.push(broadcast.copy_for(to)) }
+      }
       :elected(election) => @elections.push(election)
       :committed(_, _) => {}
       :applied(position) => @applied[id].push(position)

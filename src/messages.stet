@@ -6,6 +6,13 @@ pub type NodeId = Size  // The nodes are numbered from 0.
 
 pub data Message { from: NodeId, to: NodeId, term: Term, body: Body }
 
+// The same message, for every node but its sender.
+pub data Broadcast { from: NodeId, term: Term, body: Body }
+
+pub fn Broadcast.copy_for(self, to: NodeId) -> Message {
+  Message { from: @from, to, term: @term, body: @body }
+}
+
 pub type Body =
   | ask_vote(first_gap: Position)  // A candidate asks for a vote, and the log from here on.
   | vote(Tail)

@@ -6,7 +6,7 @@ import random
 import ./entries { Entry, Position, Write, WriteId }
 import ./history { History }
 import ./logs { Log, Tail, Term, entry_in }
-import ./messages { Body, Message, NodeId, Positions }
+import ./messages { Body, Broadcast, Message, NodeId, Positions }
 import ./replica { Replica }
 
 pub type Count = Int where 1 <= it <= 1 << 56  // Any Size but 0.
@@ -22,6 +22,7 @@ pub fn Config.is_majority(self, count: Size) -> Bool {
 
 pub type Event =
   | sent(Message)
+  | broadcast(Broadcast)
   | elected(Election)
   | committed(Position, Frozen<Entry>)  // This node has learned that the entry is committed.
   | applied(Position)
@@ -211,12 +212,10 @@ fn Node.send(edit self, to: NodeId, take body: Body) {
   @events.push(:sent(Message { from: @id, to, term: @term, body }))
 }
 
-fn Node.broadcast(edit self, body: Body) {
+fn Node.broadcast(edit self, take body: Body) {
   proved require every to: NodeId { @history.backs(Message { from: @id, to, term: @term, body }) }
 
-  for other in 0..@config.nodes {
-    if other != @id { @send(other, body) }
-  }
+  @events.push(:broadcast(Broadcast { from: @id, term: @term, body }))
 }
 
 // Commits an entry of the leader's log. If that's a hole here, a later heartbeat will do it.
@@ -499,6 +498,7 @@ pub spec fn is_true(history: History, id: NodeId, event: Event) -> Bool {
   opaque
   match event {
     :sent(message) => history.backs(message)
+    :broadcast(broadcast) => every to: NodeId { history.backs(broadcast.copy_for(to)) }
     :elected(election) => history.leads(id, election.term)
     :committed(at, entry) => any term: Term { history.is_chosen(term, at, entry) }
     :acknowledged(write_id) => history.has_chosen_write(write_id)

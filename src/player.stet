@@ -6,7 +6,7 @@ import ./entries { BlockRange, Position, Write, WriteId, block_bytes }
 import ./guarantees
 import ./history { History }
 import ./logs { Term }
-import ./messages { Message, NodeId }
+import ./messages { Broadcast, Message, NodeId }
 import ./nodes { Config, Node }
 import ./overtakes { Overtake }
 import ./reads { Answer }
@@ -44,6 +44,7 @@ type Player {
   held_back: Set<(NodeId, Position)> = Set(),
 
   // What the current step has done so far.
+  has_held_election: Bool = false,
   remarks: List<Remark> = [],
   fates: List<(WriteId, Fate)> = [],
   advanced: Set<(NodeId, Position)> = Set(),  // The entries that nodes have committed or applied.
@@ -226,6 +227,7 @@ fn Player.submit(edit self, leader: NodeId, write: Write) {
 // the lowest-numbered ones that are up.
 fn Player.hold_election(edit self, id: NodeId) {
   @relay.lose_waiting()
+  @has_held_election = true
   term = @latest_term() + 1
   @nodes[id].witness(@history)
   @nodes[id].stand_in(term)
@@ -278,6 +280,7 @@ fn Player.handle_events(edit self, id: NodeId) {
     @referee.watch(@nodes, id, event)
     match event {
       :sent(message) => @relay.send(message)
+      :broadcast(broadcast) => @send_to_others(broadcast)
       :acknowledged(write_id) => @note_acknowledged(write_id)
       :elected(election) => {
         @remarks.push(:noted(:elected(id, election)))
@@ -285,6 +288,18 @@ fn Player.handle_events(edit self, id: NodeId) {
       }
       :committed(position, _) | :applied(position) => _ = @advanced.add((id, position))
     }
+  }
+}
+
+// A new leader that was far behind commits much of the log again. Nobody needs a message for each
+// of those entries, since every node has to join it first, and then gets a heartbeat that has them
+// all.
+fn Player.send_to_others(edit self, broadcast: Broadcast) {
+  proved require every to: NodeId { @history.backs(broadcast.copy_for(to)) }
+
+  if @has_held_election and broadcast.body is :commit(_) { return }
+  for to in 0..@nodes.size {
+    if to != broadcast.from { @relay.send(broadcast.copy_for(to)) }
   }
 }
 
@@ -324,6 +339,7 @@ fn Player.note_advance(edit self, id: NodeId, position: Position) {
 // Lets the cluster settle, and returns the step's own remarks, and then those on what it changed.
 fn Player.end_step(edit self) -> List<Remark> {
   @settle()
+  @has_held_election = false
   for (write_id, fate) in replace(edit @fates, []).sorted_by(decided => decided.0) {
     @remarks.push(:decided(write_id, fate))
   }

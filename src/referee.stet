@@ -2,7 +2,7 @@
 // uses none of the nodes' code to decide what's right.
 import ./entries { Entry, Position, Write, WriteId, block_bytes }
 import ./logs { Term }
-import ./messages { Message, NodeId }
+import ./messages { Broadcast, NodeId }
 import ./nodes { Config, Election, Event, Node }
 
 pub type Violation =
@@ -70,7 +70,10 @@ fn check_holders(nodes: [Node], term: Term, position: Position, entry: Frozen<En
 
 fn Referee.observe(edit self, node: NodeId, event: Event) {
   match event {
-    :sent(message) => @check_sent(node, message)
+    :sent(message) => if message.body is :vote(_) {
+      @check_vote(node, message.term, candidate: message.to)
+    }
+    :broadcast(broadcast) => @check_broadcast(node, broadcast)
     :elected(election) => @check_election(node, election)
     :committed(position, entry) => @check_commit(node, position, entry)
     :applied(position) => @check_apply(node, position)
@@ -79,9 +82,8 @@ fn Referee.observe(edit self, node: NodeId, event: Event) {
 }
 
 // A node that asks for votes has given itself its own.
-fn Referee.check_sent(edit self, node: NodeId, message: Message) {
-  if message.body is :ask_vote(_) { @check_vote(node, message.term, candidate: node) }
-  if message.body is :vote(_) { @check_vote(node, message.term, candidate: message.to) }
+fn Referee.check_broadcast(edit self, node: NodeId, broadcast: Broadcast) {
+  if broadcast.body is :ask_vote(_) { @check_vote(node, broadcast.term, candidate: node) }
 }
 
 fn Referee.check_vote(edit self, voter: NodeId, term: Term, candidate: NodeId) {

@@ -2,7 +2,7 @@
 import ./clusters { Cluster }
 import ./entries { filler }
 import ./logs { Tail }
-import ./messages { Body }
+import ./messages { Body, Message }
 import ./samples { disk_blocks, write_at }
 
 // Writes 0 and 2 share a block.
@@ -41,7 +41,7 @@ test "a node votes for one candidate in each term, who may be itself" {
   referee.vote(1, term: 2, candidate: 2)
   expect referee.vote(1, term: 1, candidate: 2) fails :voted_twice(1, 1)
 
-  referee.observe(2, :sent(Message { from: 2, to: 0, term: 3, body: :ask_vote(0) }))
+  referee.observe(2, :broadcast(Broadcast { from: 2, term: 3, body: :ask_vote(0) }))
   expect referee.vote(2, term: 3, candidate: 0) fails :voted_twice(2, 3)
 }
 

@@ -242,6 +242,9 @@ fn Simulation.handle_events(edit self, id: NodeId) {
     @referee.watch(@nodes, id, event)
     match event {
       :sent(message) => @network.send(:message(message))
+      :broadcast(broadcast) => for to in 0..@nodes.size {
+        if to != id { @network.send(:message(broadcast.copy_for(to))) }
+      }
       :acknowledged(write_id) => @network.send(:answer(id, write_id))
       :elected(election) => {
         @elections += 1
