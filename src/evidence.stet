@@ -15,10 +15,17 @@ pub spec fn History.backs(self, message: Message) -> Bool {
     :heartbeat(committed) => every at: Position {
       if committed.has(at) { @is_settled(term, at) }
     }
-    :holding(held) => every at: Position {
+    :holding(held) => @holds_merge(from, term) and every at: Position {
       if held.has(at) { @held(from, term, at) is not none }
     }
     :outdated => true
+  }
+}
+
+// The node has had all the entries that the term's leader began with.
+pub spec fn History.holds_merge(self, node: NodeId, term: Term) -> Bool {
+  (term == 0 or @reign(term) is not none) and every at: Position {
+    if at < @merged(term) { @held(node, term, at) is not none }
   }
 }
 

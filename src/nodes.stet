@@ -36,7 +36,11 @@ pub data Election { term: Term, voters: List<NodeId>, recovered: Size, fillers: 
 
 type Holders = Map<Position, Set<NodeId>>  // Who has stored each uncommitted entry.
 
-type Role = follower | candidate(votes: Map<NodeId, Tail>) | leader(holders: Holders)
+// The entries that a leader began with. A follower adopts them in one piece, so a single set says
+// who has them, however many they are.
+data Merge { size: Size, holders: Set<NodeId> }
+
+type Role = follower | candidate(votes: Map<NodeId, Tail>) | leader(Holders, Merge)
 
 pub type Node {
   pub readonly id: NodeId,
@@ -101,7 +105,7 @@ pub fn Node.new(id: NodeId, config: Config, take rng: random.Rng) -> Node {
   node
 }
 
-pub fn Node.is_leader(self) -> Bool { @role is :leader(_) }
+pub fn Node.is_leader(self) -> Bool { @role is :leader(_, _) }
 
 // Adds the other nodes' steps to this one's history. It does nothing at run time.
 pub fn Node.witness(edit self, later: ProofOnly<History>) {
@@ -199,7 +203,7 @@ pub fn Node.submit(edit self, write: Write) {
   position = @log.size()
   entry = Frozen.of(@log.next_entry(write, @config.look_behind))
   @log.store(position, entry)
-  if edit @role is :leader(holders) { holders[position] = Set() }
+  if edit @role is :leader(holders, _) { holders[position] = Set() }
   proof storing_is_lawful(old self, @log)
   @history = proof_only(@history.after_storing(@id, @log.entries))
   @broadcast(:append(position, entry))
@@ -296,7 +300,7 @@ fn Node.take_office(edit self, votes: Map<NodeId, Tail>) {
   proof winner_is_the_first(self, votes, tails)
   merged = logs.merge(tails, @term)
   @log.replace_tail(@replica.first_gap, merged)
-  @role = :leader(no_holders(@log, @replica))
+  @role = :leader(no_holders(@log, @replica), Merge { size: @log.size(), holders: Set.of([@id]) })
   proof merge_is_lawful(old self, votes, tails, merged, @log)
   @history = proof_only(@history.after_electing(@id, logs.newest_term(tails), @log.entries))
   @events.push(:elected(describe_election(@id, votes, merged)))
@@ -342,7 +346,7 @@ fn describe_election(leader: NodeId, votes: Map<NodeId, Tail>, merged: Tail) -> 
 // Leading
 
 fn Node.uncommitted(self) -> List<Position> {
-  if @role is :leader(holders) { holders.keys() } else { [] }
+  if @role is :leader(holders, _) { holders.keys() } else { [] }
 }
 
 fn Node.send_heartbeat(edit self) {
@@ -356,11 +360,10 @@ fn Node.count_holder(edit self, position: Position, holder: NodeId) {
   proved require holder < @config.nodes and @history.held(holder, @term, position) is not none
   claim @history == old @history and @term == old @term and @is_leader() == (old self).is_leader()
 
-  if edit @role is :leader(holders) and edit holders.get(position) is some(nodes) {
+  if edit @role is :leader(holders, _) and edit holders.get(position) is some(nodes) {
     nodes.add(holder)
     if @config.is_majority(nodes.size) {
       proof holders_choose(@history, @term, position, nodes)
-      holders.swap_remove(position)
       @announce_commit(position)
     }
   }
@@ -369,6 +372,7 @@ fn Node.count_holder(edit self, position: Position, holder: NodeId) {
 fn Node.announce_commit(edit self, position: Position) {
   proved require @is_leader() and @history.is_settled(@term, position)
 
+  if edit @role is :leader(holders, _) { holders.swap_remove(position) }
   @commit_if_held(position)
   @broadcast(:commit(position))
   if @own_entry(position).write is some(write) { @events.push(:acknowledged(write.id)) }
@@ -383,9 +387,22 @@ fn Node.repair(edit self, follower: NodeId, held: Positions) {
     body: :holding(held),
   })
 
-  if not @is_leader() { return }
+  :leader(_, merge) = edit @role else return
+  merge.holders.add(follower)
+  merged = merge.size
+  is_merge_chosen = @config.is_majority(merge.holders.size)
+  prove every at: Position {
+    if is_merge_chosen and at < merged { @history.is_settled(@term, at) }
+  } by {
+    holders_choose(@history, @term, at, merge.holders)
+  }
+
   for position in @uncommitted() {
-    if held.has(position) { @count_holder(position, follower) }
+    if position >= merged {
+      if held.has(position) { @count_holder(position, follower) }
+    } else if is_merge_chosen {
+      @announce_commit(position)
+    }
   }
 
   for position in held.except { @send(follower, :append(position, @own_entry(position))) }
@@ -468,9 +485,10 @@ spec fn is_earned(history: History, id: NodeId, role: Role, log: Log) -> Bool {
     :candidate(votes) => term > 0
       and not history.leads(id, term)
       and every voter, tail in votes { history.backs_vote(voter, id, term, tail) }
-    :leader(holders) => history.leads(id, term)
+    :leader(holders, merge) => history.leads(id, term)
       and log.term == term
-      and history.merged(term) <= log.entries.size
+      and merge.size == history.merged(term) <= log.entries.size
+      and (every node in merge.holders { node < history.nodes and history.holds_merge(node, term) })
       and (every at: Position {
         if at < log.entries.size {
           entry_in(log.entries, at) is not none
