@@ -12,8 +12,8 @@ pub type Log {
   positions: Map<WriteId, Position> = Map(),
 }
 
-// A log from some position on.
-pub data Tail { term: Term, entries: Entries }
+// A log from some position on. It may be long, so it's shared as it's passed along.
+pub data Tail { term: Term, entries: Frozen<Entries> }
 
 pub fn Tail.get(self, offset: Int) -> Frozen<Entry>? { try @entries.get(offset) }
 
@@ -37,7 +37,8 @@ pub fn Log.tail(self, from: Position) -> Tail {
     }
   }
 
-  Tail { term: @term, entries: if from < @size() { copy @entries[from..] } else { [] } }
+  rest: Entries = if from < @size() { copy @entries[from..] } else { [] }
+  Tail { term: @term, entries: Frozen.of(rest) }
 }
 
 pub fn Log.store(edit self, position: Position, entry: Frozen<Entry>) {
@@ -151,7 +152,7 @@ pub fn merge(tails: [Tail], term: Term) -> Tail {
     }
   }
 
-  Tail { term, entries: merged }
+  Tail { term, entries: Frozen.of(merged) }
 }
 
 // Gives none for a hole, and for any place outside the list.

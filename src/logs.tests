@@ -16,7 +16,7 @@ fn tail_of(term: Term, text: Str) -> Tail {
     })
   }
 
-  Tail { term, entries: held }
+  Tail { term, entries: Frozen.of(held) }
 }
 
 test "each new entry summarizes those just before it" (

@@ -21,7 +21,7 @@ pub type Body =
   | append(Position, Frozen<Entry>)
   | stored(Position)
   | commit(Position)
-  | heartbeat(committed: Positions)  // These two make up for any messages that were lost.
+  | heartbeat(committed: Frozen<Positions>)  // These two make up for any messages that were lost.
   | holding(Positions)
   | outdated  // Answers a heartbeat of an earlier term, so that its leader steps down.
 

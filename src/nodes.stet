@@ -352,7 +352,8 @@ fn Node.uncommitted(self) -> List<Position> {
 fn Node.send_heartbeat(edit self) {
   proved require @is_leader()
 
-  @broadcast(:heartbeat(Positions { size: @log.size(), except: Set.of(@uncommitted()) }))
+  committed = Positions { size: @log.size(), except: Set.of(@uncommitted()) }
+  @broadcast(:heartbeat(Frozen.of(committed)))
 }
 
 // An entry is committed once a majority has it, whether or not the earlier ones are.

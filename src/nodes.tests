@@ -202,7 +202,7 @@ test "a message from an earlier term changes nothing, and only a heartbeat gets 
   cluster.start_election(3)
 
   entry = Frozen.of(Entry { write: write_at(1, 1), summary: [] })
-  tail = Tail { term: 1, entries: [entry] }
+  tail = Tail { term: 1, entries: Frozen.of([entry]) }
   first = Positions { size: 1, except: Set() }
   bodies: List<Body> = [
     :ask_vote(0),
@@ -212,7 +212,7 @@ test "a message from an earlier term changes nothing, and only a heartbeat gets 
     :append(0, entry),
     :stored(0),
     :commit(0),
-    :heartbeat(first),
+    :heartbeat(Frozen.of(first)),
     :holding(first),
     :outdated,
   ]

@@ -30,7 +30,7 @@ fn election_of(term: Term, voters: List<NodeId>) -> Event {
 }
 
 fn Referee.vote(edit self, voter: NodeId, term: Term, candidate: NodeId) {
-  body: Body = :vote(Tail { term: 0, entries: [] })
+  body: Body = :vote(Tail { term: 0, entries: Frozen.of([]) })
   @observe(voter, :sent(Message { from: voter, to: candidate, term, body }))
 }
 
