@@ -831,6 +831,89 @@ test "a copy needs no majority to be up" with scenarios {
   expect_script(story, "--blocks 2", stdout)
 }
 
+test "a copy takes the last of several unapplied writes, even from another copy" with scenarios {
+  story = """
+    crash 1
+    crash 2
+    write 0 bb
+    write 2 cc
+    write 0 dd
+    copy 0-3 to 4
+    copy 3-6 to 4
+
+    """
+
+  stdout = """
+    line 1: node 1 crashes
+    line 2: node 2 crashes
+    line 3: write 0 is entry 0
+    line 4: write 1 is entry 1
+    line 5: write 2 is entry 2
+    line 6: write 3 is entry 3
+    line 7: write 4 is entry 4
+    end: node 1 restarts
+    end: node 2 restarts
+    end: write 0 is acknowledged
+    end: write 1 is acknowledged
+    end: write 2 is acknowledged
+    end: write 3 is acknowledged
+    end: write 4 is acknowledged
+
+    Every disk matches the committed writes applied in order, byte for byte:
+         0  dddddddddddddddddddddddddddddddd  write 2
+         1  00000000000000000000000000000000  never written
+         2  cccccccccccccccccccccccccccccccc  write 1
+         3  00000000000000000000000000000000  never written
+         4  00000000000000000000000000000000  write 4
+         5  dddddddddddddddddddddddddddddddd  write 4
+         6  00000000000000000000000000000000  write 4
+         7  cccccccccccccccccccccccccccccccc  write 4
+
+    """
+
+  expect_script(story, "--blocks 8", stdout)
+}
+
+test "a copy is refused until each write that it takes is acknowledged" with scenarios {
+  story = """
+    write 3 aa without 1 2
+    write 1 bb without 1 2
+    copy 0-3 to 4
+    deliver 0 1
+    copy 0-3 to 4
+    deliver 1 2
+    copy 0-3 to 4
+
+    """
+
+  stdout = """
+    line 1: write 0 is entry 0
+    line 2: write 1 is entry 1
+    line 3: refused: entry 0 writes the source, and may yet be dropped
+    line 4: write 0 is acknowledged
+    line 5: refused: entry 1 writes the source, and may yet be dropped
+    line 6: write 1 is acknowledged
+    line 6: node 2 applies entry 1 (write 1, block 1) ahead of entry 0
+    line 7: write 4 is entry 2
+    line 7: write 4 is acknowledged
+    line 7: node 1 applies entry 2 (write 4, blocks 4-7) ahead of entry 1
+    line 7: node 2 applies entry 2 (write 4, blocks 4-7) ahead of entry 0
+
+    Every disk matches the committed writes applied in order, byte for byte:
+         0  00000000000000000000000000000000  never written
+         1  bbbbbbbbbbbbbbbbbbbbbbbbbbbbbbbb  write 1
+         2  00000000000000000000000000000000  never written
+         3  aaaaaaaaaaaaaaaaaaaaaaaaaaaaaaaa  write 0
+         4  00000000000000000000000000000000  write 4
+         5  bbbbbbbbbbbbbbbbbbbbbbbbbbbbbbbb  write 4
+         6  00000000000000000000000000000000  write 4
+         7  aaaaaaaaaaaaaaaaaaaaaaaaaaaaaaaa  write 4
+
+    """
+
+  expect_script(story, "--blocks 8", stdout)
+}
+
 test "a copy that runs past the end, or whose target is a range, is a bad line" with scenarios {
   past_end = "line 3: the copy runs past the end of the disk, and --blocks says how long that is"
   (story, mistake) = each(

@@ -1,0 +1,17 @@
+#!/bin/sh
+# Plays scripts on the built program, $PROGRAM, that end with 5,000 long copies, all of which are
+# refused. That has to take seconds.
+set -eu
+
+# Plays standard input, and then the copies.
+refuse() {
+  length=$1 nodes=$2
+  { cat; yes "copy 0-$((length - 1)) to $length" | head -n 5000; } > story.txt
+  timeout 40 "$PROGRAM" --script story.txt --blocks $((2 * length)) --nodes "$nodes" > out ||
+    { head -n 5 story.txt; exit 1; }
+  grep -q '^Every disk matches' out
+  test "$(grep -c 'may yet be dropped$' out)" = 5000
+  test "$(grep -c 'is acknowledged$' out)" = "$(grep -c '^write' story.txt)"
+}
+
+seq -f 'write %g aa without 1 2' 0 4999 | refuse 100000 3
