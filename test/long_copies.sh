@@ -25,3 +25,8 @@ keep_up() {
 
 { printf 'crash 1\ncrash 2\n'; seq -f 'write %g bb' 0 8997; } | keep_up 1000
 { echo 'write 200000 aa without 1 2'; seq -f 'write %g bb' 8999 -1 0; } | keep_up 200
+
+. "$(dirname "$0")/backlogs"
+for shape in $shapes; do
+  { printf 'crash 1\ncrash 2\n'; $shape | sed 's/.*/write & bb/'; } | keep_up 100
+done

@@ -15,3 +15,16 @@ refuse() {
 }
 
 seq -f 'write %g aa without 1 2' 0 4999 | refuse 100000 3
+
+. "$(dirname "$0")/backlogs"
+for shape in $shapes; do
+  $shape | sed 's/.*/write & aa without 1 2/' | refuse 100000 3
+done
+
+# Neither the source's length nor the cluster's size may hold up a refusal.
+echo 'write 0-1999999 aa without 1 2' | refuse 2000000 3
+{
+  seq -f 'crash %g' 1 151
+  seq -f 'write %g bb' 0 4847
+  echo 'write 4848 aa without 300'
+} | refuse 5000 301
