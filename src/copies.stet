@@ -1,99 +1,105 @@
 // How a leader turns a copy into a write like any other, which carries the source's bytes.
+import ./block_sets { BlockSet }
 import ./entries { BlockRange, Entry, Position, Write, WriteId }
 import ./logs { Log, entry_in }
 import ./replica { Replica }
 
-// `uncommitted` has the entries that gave the write some of its bytes and aren't committed, the
-// latest first. The write is only right in a log that keeps them all.
-pub data Draft { write: Write, uncommitted: List<Position> }
+// Some of the source's blocks, and the entry that's the last to write them.
+pub data Piece { blocks: BlockRange, position: Position }
 
-// Gives the blocks from `target` on what `source` holds at the end of the leader's log. The
-// leader's own disk isn't enough, since it may not have applied all of that log.
-pub fn draft(id: WriteId, source: BlockRange, target: Size, own: Replica, log: Log) -> Draft {
-  proved require own.is_part_of(log.entries)
+// Where a copy gets its bytes. The leader's own disk isn't enough, since it may not have applied
+// all of its log, so `pieces` has what's written from its first gap on.
+//
+// `uncommitted` has the entries that give it some of its bytes and aren't committed, the latest
+// first. The copy is only right in a log that keeps them all.
+pub data Draft { source: BlockRange, pieces: List<Piece>, uncommitted: List<Position> }
 
-  // The write covers just the target, and has the source's bytes in order.
-  claim result.write.id == id and result.write.start == target
-  claim result.write.blocks.size == source.end - source.start
-  claim every block in source.start..source.end {
-    result.write.blocks[block - source.start] == replica.logged(log.entries, block)
-  }
-
+// This reads no blocks, so a copy that's then refused costs little, however long it is.
+pub fn draft(source: BlockRange, own: Replica, log: Log) -> Draft {
+  claim result.source == source and result.fits(own, log)
   claim every at: Position {
     result.uncommitted.has(at) == (not own.is_committed(at) and supplies(log.entries, at, source))
   }
 
-  var blocks = copy own.disk[source.start..source.end], uncommitted = List<Position>()
-
-  // Going backward, each block is copied once, however many waiting entries write it.
-  var unseen = List.filled_by(blocks.size, offset => source.start + offset)
+  // Going backward, each block is found once, however many waiting entries write it.
+  var unseen = BlockSet(source), pieces = List<Piece>(), uncommitted = List<Position>()
   for position in reverse own.first_gap..log.size() {
-    invariant blocks.size == source.end - source.start
-    invariant is_rising(unseen)
     invariant every block: Int {
       unseen.has(block) == (source.has(block) and is_unwritten(log.entries, block, position))
     }
 
-    invariant every block in source.start..source.end {
-      blocks[block - source.start]
-        == if unseen.has(block) { own.disk[block] } else { replica.logged(log.entries, block) }
-    }
-
+    invariant every piece in pieces { is_piece_of(piece, source, log.entries) }
+    invariant every block in source.start..source.end { unseen.has(block) or covers(pieces, block) }
     invariant every at: Position {
       uncommitted.has(at)
         == (at >= position and not own.is_committed(at) and supplies(log.entries, at, source))
     }
 
     write = log.entries[position]?.write else continue
-    seen = remove_within(edit unseen, write.range())
-    if seen.is_empty() { continue }
-    prove every block in seen {
-      write.blocks[block - write.start] == replica.logged(log.entries, block)
-    } by {
-      last_write_wins(log.entries, position, block)
+    spec before = unseen
+    runs = unseen.remove_within(write.range())
+    prove every run in runs { before.has(run.start) and write.range().has(run.start) }
+    prove every run in runs {
+      source.has(run.start) and is_last_write(log.entries, position, run.start)
     }
 
-    spec before = blocks
-    for done, block in seen {
-      invariant blocks.size == before.size and every other in source.start..source.end {
-        blocks[other - source.start]
-          == if seen[..done].has(other) {
-            write.blocks[other - write.start]
-          } else {
-            before[other - source.start]
-          }
-      }
-
-      blocks[block - source.start] = write.blocks[block - write.start]
+    prove if not runs.is_empty() { supplies(log.entries, position, source) } by {
+      prove source.has(runs[0].start)
     }
 
-    if not own.is_committed(position) { uncommitted.push(position) }
+    spec later = pieces
+    pieces.append(runs.map(blocks => Piece { blocks, position }))
+    prove every at in 0..runs.size { pieces[later.size + at].blocks == runs[at] }
+    prove every at in 0..later.size { pieces[at] == later[at] }
+    if not runs.is_empty() and not own.is_committed(position) { uncommitted.push(position) }
   }
 
-  prove every block in unseen { own.disk[block] == replica.logged(log.entries, block) } by {
+  Draft { source, pieces, uncommitted }
+}
+
+// Gives the blocks from `target` on what the source holds at the end of the leader's log.
+pub fn Draft.write(self, id: WriteId, target: Size, own: Replica, log: Log) -> Write {
+  proved require own.is_part_of(log.entries) and @fits(own, log)
+
+  // The write covers just the target, and has the source's bytes in order.
+  claim result.id == id and result.start == target
+  claim result.blocks.size == @source.end - @source.start
+  claim every block in @source.start..@source.end {
+    result.blocks[block - @source.start] == replica.logged(log.entries, block)
+  }
+
+  var blocks = copy own.disk[@source.start..@source.end]
+  for done, piece in @pieces {
+    invariant blocks.size == @source.end - @source.start
+    invariant every block in @source.start..@source.end {
+      blocks[block - @source.start]
+        == if covers(@pieces[..done], block) {
+          replica.logged(log.entries, block)
+        } else {
+          own.disk[block]
+        }
+    }
+
+    write = log.entries[piece.position]?.write else panic("a piece comes from a write")
+    BlockRange { start, end } = piece.blocks
+    prove every block in start..end {
+      write.blocks[block - write.start] == replica.logged(log.entries, block)
+    } by {
+      last_write_wins(log.entries, piece.position, block)
+    }
+
+    blocks[start - @source.start..end - @source.start].copy_from(
+      write.blocks[start - write.start..end - write.start]
+    )
+  }
+
+  prove every block in @source.start..@source.end {
+    covers(@pieces, block) or own.disk[block] == replica.logged(log.entries, block)
+  } by {
     replica.block_is_up_to_date(own, log.entries, block)
   }
 
-  Draft { write: Write { id, start: target, blocks }, uncommitted }
-}
-
-// Removes the blocks that are in the range, and returns them.
-fn remove_within(edit blocks: List<Int>, range: BlockRange) -> List<Int> {
-  proved require is_rising(blocks) and range.start <= range.end
-  claim is_rising(blocks)
-  claim every block: Int {
-    result.has(block) == ((old blocks).has(block) and range.has(block))
-  }
-
-  claim every block: Int {
-    blocks.has(block) == ((old blocks).has(block) and not range.has(block))
-  }
-
-  from = blocks.partition_point(block => block < range.start)
-  to = blocks.partition_point(block => block < range.end)
-  removed = copy blocks[from..to]
-  blocks.remove_range(from, to)
-  removed
+  Write { id, start: target, blocks }
 }
 
 // A copy stays right whichever entries a merge drops, so long as it keeps those that supplied the
@@ -117,10 +123,24 @@ pub proof fn source_outlasts_merges(
 
 // What the claims mean
 
-spec fn is_rising(blocks: [Int]) -> Bool {
-  every later in 0..blocks.size {
-    every earlier in 0..later { blocks[earlier] < blocks[later] }
+// The pieces are right, and leave out only blocks that no entry writes from the first gap on.
+pub spec fn Draft.fits(self, own: Replica, log: Log) -> Bool {
+  (every piece in @pieces { is_piece_of(piece, @source, log.entries) })
+    and every block in @source.start..@source.end {
+      covers(@pieces, block) or is_unwritten(log.entries, block, own.first_gap)
+    }
+}
+
+spec fn is_piece_of(piece: Piece, source: BlockRange, log: [Frozen<Entry>?]) -> Bool {
+  piece.blocks.start < piece.blocks.end and every block: Int {
+    if piece.blocks.has(block) {
+      source.has(block) and is_last_write(log, piece.position, block)
+    }
   }
+}
+
+spec fn covers(pieces: [Piece], block: Int) -> Bool {
+  any piece in pieces { piece.blocks.has(block) }
 }
 
 spec fn writes(log: [Frozen<Entry>?], at: Int, block: Int) -> Bool {

@@ -4,14 +4,17 @@ import ./samples { LookBehind, Place, disk_blocks, log_of, write_at }
 // A write of the leader's log, and whether it's committed.
 data Logged { place: Place, is_committed: Bool }
 
-fn draft_after(writes: [Logged], source: BlockRange, look_behind: LookBehind = 4) -> Draft {
+data Copied { write: Write, uncommitted: List<Position> }
+
+fn copy_after(writes: [Logged], source: BlockRange, look_behind: LookBehind = 4) -> Copied {
   var own = Replica(disk_blocks), log = Log()
   for position, entry in log_of(writes.map(write => write.place), look_behind) {
     log.store(position, Frozen.of(entry))
     if writes[position].is_committed { _ = own.commit(position, Frozen.of(entry)) }
   }
 
-  draft(99, source, 1, own, log)
+  drafted = draft(source, own, log)
+  Copied { write: drafted.write(99, 1, own, log), uncommitted: drafted.uncommitted }
 }
 
 const zeros: Block = [0; block_bytes]
@@ -23,7 +26,7 @@ test "a copy takes a committed write that the leader holds back, and not one tha
   ]
 
   write = Write { id: 99, start: 1, blocks: write_at(1, 2, 2).blocks + [zeros] }
-  expect draft_after(writes, BlockRange { start: 2, end: 5 }) == Draft { write, uncommitted: [] }
+  expect copy_after(writes, BlockRange { start: 2, end: 5 }) == Copied { write, uncommitted: [] }
 }
 
 test "a copy has each source block's last write, and lists those that aren't committed" (
@@ -40,7 +43,7 @@ test "a copy has each source block's last write, and lists those that aren't com
     }
   }
 
-  found = draft_after(writes, BlockRange { start, end }, look_behind)
+  found = copy_after(writes, BlockRange { start, end }, look_behind)
   expect found.write == Write { id: 99, start: 1, blocks: disk[start..end] }
   expect found.uncommitted
     == List

@@ -139,7 +139,7 @@ fn Player.write(edit self, range: BlockRange, byte: u8, without: [NodeId]) {
 fn Player.copy_blocks(edit self, source: BlockRange, target: Size, without: [NodeId]) {
   id = @take_write_id()
   leader = @leader() else fail Refusal.no_leader
-  draft = copies.draft(id, source, target, @nodes[leader].replica, @nodes[leader].log)
+  draft = copies.draft(source, @nodes[leader].replica, @nodes[leader].log)
 
   // A merge could drop an uncommitted entry and keep the copy, but only from a log that has the
   // copy alone. Unless that entry is withheld, each follower gets it first, so there's no such log.
@@ -149,7 +149,8 @@ fn Player.copy_blocks(edit self, source: BlockRange, target: Size, without: [Nod
     }
   }
 
-  @enter(leader, draft.write, without)
+  write = draft.write(id, target, @nodes[leader].replica, @nodes[leader].log)
+  @enter(leader, write, without)
 }
 
 fn Player.take_write_id(edit self) -> WriteId { replace(edit @next_write, @next_write + 1) }
