@@ -144,9 +144,7 @@ fn Player.copy_blocks(edit self, source: BlockRange, target: Size, without: [Nod
   // A merge could drop an uncommitted entry and keep the copy, but only from a log that has the
   // copy alone. Unless that entry is withheld, each follower gets it first, so there's no such log.
   for position in reverse draft.uncommitted {
-    if @nodes.any(node => node.id != leader and @relay.is_withheld(position, node.id)) {
-      fail Refusal.source_in_doubt(position)
-    }
+    if @relay.is_withheld_from_any(position) { fail Refusal.source_in_doubt(position) }
   }
 
   write = draft.write(id, target, @nodes[leader].replica, @nodes[leader].log)
@@ -161,7 +159,9 @@ fn Player.enter(edit self, leader: NodeId, write: Write, without: [NodeId]) {
 
   // A node that has yet to join this leader will get the entry with the rest of the log.
   for id in without {
-    if @nodes[id].log.term == @nodes[leader].term { @relay.raise(:withheld(position, from: id)) }
+    if id != leader and @nodes[id].log.term == @nodes[leader].term {
+      @relay.raise(:withheld(position, from: id))
+    }
   }
 
   @submit(leader, write)

@@ -12,6 +12,7 @@ pub type Obstacle = down(NodeId) | withheld(Position, from: NodeId)
 pub type Relay {
   in_flight: Deque<Message> = Deque(),
   waiting: Map<Obstacle, List<Message>> = Map(),  // Each obstacle, and what waits behind it.
+  withheld_counts: Map<Position, Int> = Map(),    // How many nodes each entry is withheld from.
 }
   // Whatever else it does, the relay makes nothing up.
   claim every method except [send] {
@@ -24,16 +25,23 @@ pub fn Relay.new() -> Relay { Relay {} }
 
 pub fn Relay.is_down(self, node: NodeId) -> Bool { @waiting.has(:down(node)) }
 
-pub fn Relay.is_withheld(self, position: Position, node: NodeId) -> Bool {
+fn Relay.is_withheld(self, position: Position, node: NodeId) -> Bool {
   @waiting.has(:withheld(position, from: node))
 }
 
+pub fn Relay.is_withheld_from_any(self, position: Position) -> Bool {
+  @withheld_counts.get(position) is some(count) and count > 0
+}
+
 pub fn Relay.raise(edit self, obstacle: Obstacle) {
-  if not @waiting.has(obstacle) { @waiting[obstacle] = [] }
+  if @waiting.has(obstacle) { return }
+  @waiting[obstacle] = []
+  if obstacle is :withheld(position, _) { @withheld_counts.increment(position) }
 }
 
 pub fn Relay.lift(edit self, obstacle: Obstacle) {
   freed = @waiting.swap_remove(obstacle) else return
+  if obstacle is :withheld(position, _) { @withheld_counts[position] -= 1 }
   for message in take freed { @in_flight.push_back(message) }
 }
 
@@ -45,6 +53,7 @@ pub fn Relay.lift_all(edit self) {
 // a node that joins the next one.
 pub fn Relay.lose_waiting(edit self) {
   @waiting.retain((obstacle, _) => obstacle is :down(_))
+  @withheld_counts.clear()
   for _, edit held in @waiting { held.clear() }
 }
 

@@ -63,3 +63,25 @@ test "when a leader goes, its messages are lost and nothing is withheld, but nod
   relay.lift(:down(1))
   expect relay.carry([commit(0, to: 2)]) == [commit(0, to: 2)]
 }
+
+type Few = Int where 0 <= it <= 2
+type Change = raise(Few, Few) | lift(Few, Few) | lift_all | lose_waiting
+
+test "an entry counts as withheld for just as long as it's withheld from some node" (
+  changes: List<Change>,
+) {
+  var relay = Relay()
+  for change in changes {
+    match change {
+      :raise(position, node) => relay.raise(:withheld(position, from: node))
+      :lift(position, node) => relay.lift(:withheld(position, from: node))
+      :lift_all => relay.lift_all()
+      :lose_waiting => relay.lose_waiting()
+    }
+
+    for position in 0..3 {
+      expect relay.is_withheld_from_any(position)
+        == [0, 1, 2].any(node => relay.is_withheld(position, node))
+    }
+  }
+}
