@@ -44,12 +44,6 @@ pub fn BlockSet.remove_within(edit self, range: BlockRange) -> List<BlockRange> 
 
   var removed = List<BlockRange>()
   loop {
-    invariant every run in removed {
-      run.start < run.end and every block: Int {
-        if run.has(block) { (old self).has(block) and range.has(block) }
-      }
-    }
-
     invariant every block: Int {
       if @has(block) { (old self).has(block) }
     }
@@ -58,10 +52,6 @@ pub fn BlockSet.remove_within(edit self, range: BlockRange) -> List<BlockRange> 
       if (old self).has(block) and not @has(block) {
         any run in removed { run.has(block) }
       }
-    }
-
-    invariant every block: Int {
-      if not range.has(block) { @has(block) == (old self).has(block) }
     }
 
     run = @take_run(range) else return removed

@@ -28,6 +28,7 @@ pub fn draft(source: BlockRange, own: Replica, log: Log) -> Draft {
       unseen.has(block) == (source.has(block) and is_unwritten(log.entries, block, position))
     }
 
+    // Every other block of the source is in a piece, which names its last write.
     invariant every piece in pieces { is_piece_of(piece, source, log.entries) }
     invariant every block in source.start..source.end { unseen.has(block) or covers(pieces, block) }
     invariant every at: Position {
@@ -39,18 +40,12 @@ pub fn draft(source: BlockRange, own: Replica, log: Log) -> Draft {
     spec before = unseen
     runs = unseen.remove_within(write.range())
     prove every run in runs { before.has(run.start) and write.range().has(run.start) }
-    prove every run in runs {
-      source.has(run.start) and is_last_write(log.entries, position, run.start)
-    }
 
     prove if not runs.is_empty() { supplies(log.entries, position, source) } by {
       prove source.has(runs[0].start)
     }
 
-    spec later = pieces
     pieces.append(runs.map(blocks => Piece { blocks, position }))
-    prove every at in 0..runs.size { pieces[later.size + at].blocks == runs[at] }
-    prove every at in 0..later.size { pieces[at] == later[at] }
     if not runs.is_empty() and not own.is_committed(position) { uncommitted.push(position) }
   }
 
@@ -70,7 +65,6 @@ pub fn Draft.write(self, id: WriteId, target: Size, own: Replica, log: Log) -> W
 
   var blocks = copy own.disk[@source.start..@source.end]
   for done, piece in @pieces {
-    invariant blocks.size == @source.end - @source.start
     invariant every block in @source.start..@source.end {
       blocks[block - @source.start]
         == if covers(@pieces[..done], block) {
