@@ -233,6 +233,7 @@ fn Player.hold_election(edit self, id: NodeId) {
   @nodes[id].witness(@history)
   @nodes[id].stand_in(term)
   prove @nodes[id].history.extends(@history)
+  prove every node in @nodes { @nodes[id].history.extends(node.history) }
   @history = @nodes[id].history
   @handle_events(id)
 }
