@@ -49,7 +49,7 @@ that's unreadable or malformed, 3 if its report can't be written (101 if its hel
 the reader goes away. A run keeps its whole log in memory: a million writes on three nodes take
 about 4 seconds and 500 MB. Summaries are meant to be short: with 4,000 each for `--look-behind`,
 `--clients` and `--writes`, and 10,000 blocks, a run takes about 4 seconds, and with 8,000 each
-about a minute.
+one or two minutes.
 
 ## Playing a script
 `--script FILE` plays your own writes, faults and reads on the same nodes. It takes `--nodes`,
@@ -108,9 +108,15 @@ After a line's own output come the writes that were acknowledged, or dropped by 
 those that each node holds back, or applies after holding back or ahead of other entries. The last
 step, `end`, restarts every node, delivers everything, and elects node 0 if nobody leads.
 
-Ten thousand lines take under 0.1 seconds on a few nodes, and about 2 on 301. Each block of each
-write stays in memory, so 10,000 writes or copies of 1,000 blocks take about a second and 320 MB.
-Such long ones take a minute or so on 301 nodes.
+Ten thousand lines of short writes take about 0.1 seconds or less on a few nodes, and about 2 on
+301. On 301 they take about 5 if most nodes miss them, or if 150 far-behind nodes are elected in
+turn. Each block of each write stays in memory, so 10,000 writes or copies of 1,000 blocks take
+about a second and 320 MB on three nodes, and about 80 seconds on 301. A thousand of 100,000 blocks
+take about 10 seconds and 3 GB on three.
+
+A copy takes as long as a write to its target, and a look at each entry that the leader hasn't
+applied. A refused one takes only the look, however long it is. For 5,000 copies behind 5,000 such
+entries, that's a second or two, or about 7 if those are scattered over the source.
 
 ## How it works
 - **Committing** (src/nodes.stet). The leader gives each write a place in the log, and a summary of
@@ -124,8 +130,9 @@ Such long ones take a minute or so on 301 nodes.
   before it stores anything new. So a gap ends up holding either the write that the summaries
   described, or nothing.
 - **Scripts** (src/player.stet). A message to a node that's down, or about an entry that's withheld,
-  waits in src/relay.stet until it can get through, or its leader goes. A read (src/reads.stet)
-  looks straight at the leader's log, with no messages.
+  waits in src/relay.stet until it can get through, or its leader goes. What a new leader commits as
+  it's elected goes out in one heartbeat. A read (src/reads.stet) looks straight at the leader's
+  log, with no messages.
 - **Copies** (src/copies.stet). The leader works out the source's bytes from its disk and the rest
   of its log, and enters them as a plain write. So no node needs the source to apply a copy. To
   decide whether to refuse one, the player looks at what the script is withholding. Nodes on a real
@@ -211,6 +218,7 @@ log, record the step in its `history`.
 - That a copy is refused just when a write that it would take bytes from is unacknowledged and
   withheld. The referee sees a copy only as a write, and doesn't compare it with its source.
 - How a script is read, what it refuses, whose logs it merges, and that each line settles.
+- That `--look-behind` changes nothing in a seed's timeline but the overtakes.
 - The report, its counts, and the exit codes. No options break a rule, so the tests of exit code 1
   give the command a simulation that fails.
 
@@ -226,5 +234,5 @@ majority when an entry is first committed. It checks that the nodes commit the s
 those are the clients' writes, and that each is acknowledged only after that. It also checks the
 order in which each node applies them, and each byte of the final disks. It's proved that no run or
 script succeeds unless that last check has passed, and that every node then has the disk that the
-referee expects, which is the one that's handed to the report. How the referee works that disk out,
-and its other checks, are only tested.
+referee expects. How it works that disk out, how a node's blocks are turned into bytes for it, and
+its other checks are only tested.
