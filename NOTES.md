@@ -1,24 +1,21 @@
 # Notes
 
-## Open questions about the spec
-None.
-
 ## Rules that must always hold
+These hold whatever crashes, whatever the network loses, repeats or reorders, and whatever a script
+says.
 1. Writes that share a block reach every disk in log order, and each reaches it once.
 2. A write waits while any gap lies further back than its summary describes.
 3. A node that has a write, and has learned that it's committed, applies it at once if no missing or
    waiting entry could affect it.
-4. A write that was acknowledged is never lost, and no two nodes commit different entries at one
-   position, whatever crashes, and whatever the network loses, repeats or reorders.
+4. No two nodes commit different entries at one position.
 5. A new leader serves only after it has merged the logs of a majority.
-6. Once caught up, every disk matches, byte for byte, the committed writes applied in order.
+6. No acknowledged write is ever lost. Once caught up, every disk matches, byte for byte, the
+   committed writes applied in log order, and a script never says so unless every node's disk does.
+   At the end of a script, those writes are just the acknowledged ones.
 7. An answered read gives each block's last acknowledged write in log order, or zeros if none.
-8. Whatever the script, no acknowledged write is dropped, and every final disk matches the
-   acknowledged writes applied in log order. There a copy gives its target what the acknowledged
-   writes before it left in its source.
-9. A copy changes no block outside its target.
-10. No command in a script is skipped because of how its lines end.
-11. A script never says that every disk matches while some node's disk doesn't.
+8. A copy gives its target what the acknowledged writes before it left in its source, and changes no
+   other block.
+9. No command in a script is skipped because of how its lines end.
 
 ## Other rules
 - An entry that has arrived, but isn't known to be committed, is still a gap. A later leader may
@@ -48,13 +45,11 @@ In a run from a seed:
 - A run ends when every write is acknowledged, every crash has happened, and every node is up and
   has caught up.
 - Overtakes are counted for each node. One is "sooner" by the time until that node had no gap before
-  it. `--look-behind` changes only when writes are applied, and not when they're committed.
+  it.
 
 In a script:
 - Spaces and tabs separate words, and may come before a command or a `#`. A comment takes a whole
   line, and a byte-order mark is skipped.
-- A line ends at LF, at CR LF, or at a CR with no LF after it, even in a comment. One file may mix
-  them, and each is one line end for the line numbers.
 - Numbers are plain digits, a range can't run backward, and XX is two hex digits in either case.
 - `without` has no effect on the node that leads.
 - `deliver` to a node that's down takes effect when it restarts, if that leader still leads.
@@ -62,10 +57,6 @@ In a script:
   any.
 - A leader that has lost its majority still leads, and takes writes and copies. One that crashes
   doesn't lead when it restarts.
-- A copy's refusal while its source's last write is unacknowledged and withheld from a follower is a
-  rule of scripts only. It needn't work on a real network.
-- A copy may take the bytes of a write that's unacknowledged only because too few nodes are up. It's
-  then never acknowledged before that write, and is dropped if that write is.
 - The next term is the one after the latest that any node has reached, even for a node that was down
   and missed some. `elect` may name the node that already leads.
 - A node that's down still counts toward the majority for an entry that it stored under this leader.

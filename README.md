@@ -94,15 +94,16 @@ can change. With this in story.txt,
 | `elect N` | Makes N the leader of the next term. It merges its log with those of the lowest-numbered other nodes that are up, just enough for a majority. |
 | `read N BLOCKS` | Prints a byte for each block of N's own disk, or names the earliest entry of the leader's log that writes any of them and that N hasn't applied. |
 
-Lines end in LF, CR LF or CR, in any mix. Blank lines and those starting with `#` are skipped. If
-any line is bad, only an error is printed, which names the first. `elect` and `read` are refused if
-the node is down, `write`, `copy` and `read` if there's no leader, and `elect` and `read` if no
-majority is up.
+Lines end in LF, CR LF or CR, in any mix and even in a comment, and each of those ends one line.
+Blank lines and those starting with `#` are skipped. If any line is bad, only an error is printed,
+which names the first. `elect` and `read` are refused if the node is down, `write`, `copy` and
+`read` if there's no leader, and `elect` and `read` if no majority is up.
 
 A copy is also refused while the last write to one of its source's blocks is unacknowledged and
 withheld from a follower, since a new leader could drop that write and keep the copy. It names the
 earliest: `refused: entry 1 writes the source, and may yet be dropped`. Deliver that entry, and copy
-again.
+again. A copy may take the bytes of a write that's unacknowledged only because too few nodes are up.
+It's then never acknowledged before that write, and is dropped if that write is.
 
 After a line's own output come the writes that were acknowledged, or dropped by a merge. Then come
 those that each node holds back, or applies after holding back or ahead of other entries. The last
