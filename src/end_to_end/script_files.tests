@@ -77,3 +77,20 @@ test "an error's line number counts each kind of line end" with scenarios {
       == CommandResult { exit_code: 2, stderr: "overtake: line 3: {mistake}\n" }
   })
 }
+
+test "a byte-order mark, tabs, capital hex digits and a huge entry number are all taken"
+    with scenarios {
+  story = "\u{feff}\t# a scan\n  write\t0-1  AB without 0\ndeliver 99999999999999999999999 1\nread 2 1-1\n"
+  stdout = """
+    line 2: write 0 is entry 0
+    line 2: write 0 is acknowledged
+    line 4: node 2 reads block 1: ab
+
+    Every disk matches the committed writes applied in order, byte for byte:
+         0  abababababababababababababababab  write 0
+         1  abababababababababababababababab  write 0
+
+    """
+
+  expect_script(story, "--blocks 2", stdout)
+}

@@ -140,6 +140,47 @@ test "every node holds back a write that overlaps an uncommitted one" with scena
   expect_script(story, "--nodes 5 --blocks 3", stdout)
 }
 
+test "a node that restarts with a gap overtakes it, and holds back what overlaps it"
+    with scenarios {
+  story = """
+    write 0 11 without 2
+    crash 2
+    write 1 22 without 2
+    write 2 33
+    write 0 44
+    deliver 1 2
+    restart 2
+    read 2 1-2
+
+    """
+
+  stdout = """
+    line 1: write 0 is entry 0
+    line 1: write 0 is acknowledged
+    line 2: node 2 crashes
+    line 3: write 1 is entry 1
+    line 3: write 1 is acknowledged
+    line 4: write 2 is entry 2
+    line 4: write 2 is acknowledged
+    line 5: write 3 is entry 3
+    line 5: write 3 is acknowledged
+    line 7: node 2 restarts
+    line 7: node 2 applies entry 1 (write 1, block 1) ahead of entry 0
+    line 7: node 2 applies entry 2 (write 2, block 2) ahead of entry 0
+    line 7: node 2 holds back entry 3: entry 0 overlaps it
+    line 8: node 2 reads blocks 1-2: 22 33
+    end: node 2 applies entry 3 (write 3, block 0)
+
+    Every disk matches the committed writes applied in order, byte for byte:
+         0  44444444444444444444444444444444  write 3
+         1  22222222222222222222222222222222  write 1
+         2  33333333333333333333333333333333  write 2
+
+    """
+
+  expect_script(story, "--blocks 3", stdout)
+}
+
 // Crashes and elections
 
 test "a merge drops the writes that only the crashed leader had" with scenarios {
@@ -222,6 +263,114 @@ test "a new leader hands over its whole log" with scenarios {
     """
 
   expect_script(story, "--blocks 3 --look-behind 0", stdout)
+}
+
+test "a write that was held back for a dropped one is applied, and overtakes nothing"
+    with scenarios {
+  story = """
+    write 0 11 without 1 2
+    write 0-1 22
+    crash 0
+    elect 1
+    read 2 0-1
+
+    """
+
+  stdout = """
+    line 1: write 0 is entry 0
+    line 2: write 1 is entry 1
+    line 2: write 1 is acknowledged
+    line 2: node 0 holds back entry 1: entry 0 overlaps it
+    line 2: node 1 holds back entry 1: entry 0 overlaps it
+    line 2: node 2 holds back entry 1: entry 0 overlaps it
+    line 3: node 0, a leader, crashes
+    line 4: node 1 leads term 2, after merging the logs of nodes 1, 2 (0 recovered, 1 left empty)
+    line 4: write 0 is dropped
+    line 4: node 1 applies entry 1 (write 1, blocks 0-1)
+    line 4: node 2 applies entry 1 (write 1, blocks 0-1)
+    line 5: node 2 reads blocks 0-1: 22 22
+    end: node 0 restarts
+    end: node 0 applies entry 1 (write 1, blocks 0-1)
+
+    Every disk matches the committed writes applied in order, byte for byte:
+         0  22222222222222222222222222222222  write 1
+         1  22222222222222222222222222222222  write 1
+
+    """
+
+  expect_script(story, "--blocks 2", stdout)
+}
+
+test "a lone node leads again only once it has been elected" with scenarios {
+  story = """
+    write 0 aa
+    crash 0
+    write 1 bb
+    restart 0
+    read 0 0
+    elect 0
+    copy 0 to 1
+    read 0 0-1
+
+    """
+
+  stdout = """
+    line 1: write 0 is entry 0
+    line 1: write 0 is acknowledged
+    line 2: node 0, a leader, crashes
+    line 3: refused: no leader
+    line 4: node 0 restarts
+    line 5: refused: no leader
+    line 6: node 0 leads term 2, after merging the logs of node 0 (0 recovered, 0 left empty)
+    line 7: write 2 is entry 1
+    line 7: write 2 is acknowledged
+    line 8: node 0 reads blocks 0-1: aa aa
+
+    Every disk matches the committed writes applied in order, byte for byte:
+         0  aaaaaaaaaaaaaaaaaaaaaaaaaaaaaaaa  write 0
+         1  aaaaaaaaaaaaaaaaaaaaaaaaaaaaaaaa  write 2
+
+    """
+
+  expect_script(story, "--nodes 1 --blocks 2", stdout)
+}
+
+test "four nodes need three for a majority, and a leader may be elected again" with scenarios {
+  story = """
+    write 0 aa without 2 3
+    read 1 0
+    crash 3
+    elect 0
+    elect 1
+    crash 1
+    restart 3
+    elect 3
+    crash 2
+    read 3 0
+
+    """
+
+  stdout = """
+    line 1: write 0 is entry 0
+    line 2: node 1 can't read block 0: entry 0 isn't applied
+    line 3: node 3 crashes
+    line 4: node 0 leads term 2, after merging the logs of nodes 0, 1, 2 (0 recovered, 0 left empty)
+    line 4: write 0 is acknowledged
+    line 5: node 1 leads term 3, after merging the logs of nodes 0, 1, 2 (0 recovered, 0 left empty)
+    line 6: node 1, a leader, crashes
+    line 7: node 3 restarts
+    line 8: node 3 leads term 4, after merging the logs of nodes 0, 2, 3 (1 recovered, 0 left empty)
+    line 9: node 2 crashes
+    line 10: refused: no majority
+    end: node 1 restarts
+    end: node 2 restarts
+
+    Every disk matches the committed writes applied in order, byte for byte:
+         0  aaaaaaaaaaaaaaaaaaaaaaaaaaaaaaaa  write 0
+
+    """
+
+  expect_script(story, "--nodes 4 --blocks 1", stdout)
 }
 
 // The last step

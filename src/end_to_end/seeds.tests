@@ -38,6 +38,39 @@ test "a run reports its crashes, merges and overtakes, and the final disk" with 
   })
 }
 
+test "a write may overtake several entries, and is counted for each node" with scenarios {
+  stdout = """
+    Seed 2: 4 nodes, 8 blocks of 16 bytes, summaries of 4 entries.
+         2 ms  node 1 crashes
+       208 ms  node 1 restarts
+       239 ms  node 0 leads term 2, after merging the logs of nodes 0, 1, 2 (0 recovered, 0 left empty)
+       256 ms  node 0 applies entry 5 (write 5, block 5) ahead of entries 2, 3, 4
+       257 ms  node 2 applies entry 5 (write 5, block 5) ahead of entries 2, 3, 4
+
+    Writes:    6 committed, in a run of 360 ms
+    Leaders:   1 elected
+    Crashes:   1
+    Messages:  382 sent, 66 lost, 16 late, 6 repeated
+    Overtakes: 2 of the 24 writes to a disk, each 2.5 ms sooner on average
+
+    Every disk matches the committed writes applied in order, byte for byte:
+         0  b726a424a57d004e38c3520cd39b5981  write 0
+         1  e0cee7ecd4857ccb676b3920b0dd92a8  write 4
+         2  8b30eb7a6b3903e6b9e6817c12149cb0  write 3
+         3  86ca2f16108e9843cbb23d38e36d80bd  write 3
+         4  64f4fe5081570f7bf454e6e27b8c693a  write 1
+         5  391fc5e3883efbb587a7b415f2322954  write 5
+         6  136508cd1feb243c7aeb2022805468a7  write 1
+         7  8f7868b5851f8e0397fcebc9fbf068cf  write 1
+
+    """
+
+  with_tool(() => {
+    expect run_command("--seed 2 --nodes 4 --writes 6 --blocks 8 --crashes 1 --lost 20")
+      == CommandResult { stdout }
+  })
+}
+
 test "--quiet leaves out only the timeline" with scenarios {
   with_tool(() => {
     expected = small_report.lines().filter(line => not line.contains(" ms  node "))
@@ -119,5 +152,28 @@ test "the totals say when the faults stopped, so that --quiet doesn't hide it" w
   with_tool(() => {
     stdout = run_command("--quiet --lost 100").stdout
     expect stdout.contains("Faults:    stopped at 10003 ms, after 10 s with no progress\n")
+  })
+}
+
+test "a run that loses every message commits its writes once the faults stop" with scenarios {
+  stdout = """
+    Seed 1: 3 nodes, 2 blocks of 16 bytes, summaries of 4 entries.
+
+    Writes:    2 committed, in a run of 10033 ms
+    Leaders:   1 elected
+    Crashes:   0
+    Messages:  2384 sent, 2342 lost, 0 late, 0 repeated
+    Overtakes: none
+    Faults:    stopped at 10003 ms, after 10 s with no progress
+
+    Every disk matches the committed writes applied in order, byte for byte:
+         0  5898e542328524792568bc41ef540b7d  write 1
+         1  5be094fb35c062a14c785d850c051e95  write 1
+
+    """
+
+  with_tool(() => {
+    expect run_command("--quiet --lost 100 --writes 2 --blocks 2 --crashes 0")
+      == CommandResult { stdout }
   })
 }
