@@ -3,17 +3,7 @@
 # are far behind, and would take minutes if every node had to hear or be counted for each entry
 # that a new leader commits again.
 set -eu
-
-# Plays standard input, which has to end with this many leaders elected and writes acknowledged.
-play() {
-  cat > story.txt
-  timeout 30 "$PROGRAM" --script story.txt --nodes 301 > out || { tail -n 4 story.txt; exit 1; }
-  grep -q '^Every disk matches' out
-  test "$(grep -c ' leads term ' out)" = "$1"
-  test "$(grep -c 'is acknowledged$' out)" = "$2"
-}
-
-repeat() { yes "$2" | head -n "$1"; }
+. "$(dirname "$0")/helpers"
 
 # Nodes 151 to 300 fall behind in one of three ways, and end up down.
 
@@ -48,6 +38,7 @@ take_turns() {
 
 for fall_behind in miss_every_write miss_the_first_write miss_every_commit; do
   for old_leader in stays_down comes_back; do
-    { $fall_behind; take_turns $old_leader; } | play 150 9400
+    { $fall_behind; take_turns $old_leader; } | play 30 9400 --nodes 301
+    expect_rows 150 ' leads term '
   done
 done

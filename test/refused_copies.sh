@@ -2,21 +2,20 @@
 # Plays scripts on the built program, $PROGRAM, that end with 5,000 long copies, all of which are
 # refused. That has to take seconds.
 set -eu
+. "$(dirname "$0")/helpers"
+. "$(dirname "$0")/backlogs"
 
-# Plays standard input, and then the copies.
+# Plays the backlog on standard input, and then the copies.
 refuse() {
   length=$1 nodes=$2
-  { cat; yes "copy 0-$((length - 1)) to $length" | head -n 5000; } > story.txt
-  timeout 40 "$PROGRAM" --script story.txt --blocks $((2 * length)) --nodes "$nodes" > out ||
-    { head -n 5 story.txt; exit 1; }
-  grep -q '^Every disk matches' out
-  test "$(grep -c 'may yet be dropped$' out)" = 5000
-  test "$(grep -c 'is acknowledged$' out)" = "$(grep -c '^write' story.txt)"
+  cat > backlog.txt
+  { cat backlog.txt; repeat 5000 "copy 0-$((length - 1)) to $length"; } |
+    play 40 "$(grep -c '^write' backlog.txt)" --blocks $((2 * length)) --nodes "$nodes"
+  expect_rows 5000 'may yet be dropped$'
 }
 
 seq -f 'write %g aa without 1 2' 0 4999 | refuse 100000 3
 
-. "$(dirname "$0")/backlogs"
 for shape in $shapes; do
   $shape | sed 's/.*/write & aa without 1 2/' | refuse 100000 3
 done
