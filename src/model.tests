@@ -170,7 +170,7 @@ pub fn Model.read(edit self, id: Int, first: Int, last: Int) {
   @rows.push("node {id} reads {blocks_named(first, last)}: {shown}")
 }
 
-pub fn Model.mend(edit self) {
+pub fn Model.end(edit self) {
   for id in 0..@members.size {
     @restart(id)
     @members[id].misses.clear()

@@ -66,37 +66,40 @@ pub fn play<E>(config: Config, lines: [Line], tell: fn(Step, Remark) fails E) ->
   }
 
   var player = Player(config)
-  player.start()
   for line in lines {
-    player.obey(line.command) catch Refusal(reason) { player.remarks.push(:refused(reason)) }
-    for remark in player.end_step() { tell(:line(line.number), remark) }
+    for remark in player.play_line(line.command) { tell(:line(line.number), remark) }
   }
 
-  player.mend()
-  for remark in player.end_step() { tell(:end, remark) }
+  for remark in player.play_end() { tell(:end, remark) }
   player.finish()
 }
 
 // The nodes' generators only set their election timers, which never run here.
 fn Player.new(config: Config) -> Player {
-  Player {
+  var player = Player {
     config,
     nodes: List.filled_by(config.nodes, id => Node(id, config, random.new(0))),
     referee: Referee(config),
     history: proof_only(history.start(config.nodes)),
   }
+
+  // The first election is a real one, but goes unreported.
+  player.hold_election(0)
+  _ = player.close_step()
+  player
 }
 
-// The first election is a real one, but goes unreported.
-fn Player.start(edit self) {
-  @hold_election(0)
-  _ = @end_step()
+fn Player.play_line(edit self, command: Command) -> List<Remark> {
+  @obey(command) catch Refusal(reason) { @remarks.push(:refused(reason)) }
+  @close_step()
 }
 
-fn Player.mend(edit self) {
+// The step after the last line, which lets every node catch up.
+fn Player.play_end(edit self) -> List<Remark> {
   for id in 0..@nodes.size { @restart(id) }
   @relay.lift_all()
   if @leader() is none { @hold_election(0) }
+  @close_step()
 }
 
 fn Player.finish(self) -> FinalDisk {
@@ -339,7 +342,7 @@ fn Player.note_advance(edit self, id: NodeId, position: Position) {
 }
 
 // Lets the cluster settle, and returns the step's own remarks, and then those on what it changed.
-fn Player.end_step(edit self) -> List<Remark> {
+fn Player.close_step(edit self) -> List<Remark> {
   @settle()
   @has_held_election = false
   for (write_id, fate) in replace(edit @fates, []).sorted_by(decided => decided.0) {

@@ -145,24 +145,12 @@ test "a refused read gives the first reason that fits" {
   expect rows_for("line 3", ["crash 1", "crash 2", "read 0 0"]) == ["refused: no majority"]
 }
 
-// Plays a script as far as its last check.
-fn played(config: Config, lines: [Line]) -> Player {
-  var player = Player(config)
-  player.start()
-  for line in lines {
-    player.obey(line.command) catch Refusal(_) {}
-    _ = player.end_step()
-  }
-
-  player.mend()
-  _ = player.end_step()
-  player
-}
-
 test "a script fails if any node's disk is wrong at the end" {
   config = Config { nodes: 3, blocks: 1, look_behind: 4 }
   id = each(0..3)
-  var player = played(config, script.parse("write 0 aa without 2", config))
+  var player = Player(config)
+  _ = player.play_line(:write(BlockRange { start: 0, end: 1 }, 0xaa, without: [2]))
+  _ = player.play_end()
   player.nodes[id] = Node(id, config, random.new(0))
   expect player.finish() fails Violation(:disk_differs(id))
 }
@@ -274,7 +262,7 @@ fn model_rows(config: Config, lines: [Line]) -> List<Text> {
     for row in slow.settle() { rows.push("line {line.number}: {row}\n") }
   }
 
-  slow.mend()
+  slow.end()
   rows + slow.settle().map(row => "end: {row}\n")
 }
 
@@ -380,15 +368,13 @@ test "a copy is right, whoever misses it or its source, and whoever leads next" 
 
 test "once a line has settled, more heartbeats would change nothing" (seed: u64, nodes: Nodes) {
   var player = Player(Config { nodes, blocks: disk_blocks, look_behind: 2 })
-  player.start()
   for line in random_script(seed, nodes) {
-    player.obey(line.command) catch Refusal(_) {}
-    _ = player.end_step()
+    _ = player.play_line(line.command)
     leader = player.leader() else continue
     var later = copy player
     for _ in 0..3 {
       later.tick(leader)
-      expect later.end_step() == []
+      expect later.close_step() == []
     }
 
     for id, node in later.nodes {
