@@ -27,8 +27,9 @@ pub fn Write.range(self) -> BlockRange { BlockRange { start: @start, end: @start
 // `summary` has the ranges of the entries just before this one, the nearest first.
 pub data Entry { write: Write?, summary: List<BlockRange> }
 
-// Returns the entry that a new leader puts where the merged logs have nothing. It writes nothing.
-pub fn filler() -> Entry { Entry { write: none, summary: [] } }
+// Returns the entry for a place that a merge leaves empty, since none of the merged logs has
+// anything there. It writes nothing.
+pub fn empty_entry() -> Entry { Entry { write: none, summary: [] } }
 
 pub fn Entry.range(self) -> BlockRange {
   // It has just the blocks that are written, so no write waits for one that it doesn't touch.

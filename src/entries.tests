@@ -7,7 +7,7 @@ test "ranges overlap exactly when they share a block" {
 }
 
 expect write_at(0, 3, 2).range() == BlockRange { start: 3, end: 5 }
-expect filler().range() == no_blocks
+expect empty_entry().range() == no_blocks
 
 test "a summary describes the nearest entries, and no others" {
   entry = log_of([0, 1, 2, 3].map(start => Place { start, length: 1 }), 2)[3]

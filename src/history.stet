@@ -2,7 +2,7 @@
 // entries chosen for one position. Only proofs use this module.
 part evidence, proofs/history, steps
 
-import ./entries { Entry, Position, WriteId, filler, may_follow }
+import ./entries { Entry, Position, WriteId, empty_entry, may_follow }
 import ./logs { Entries, Tail, Term, entry_in, is_coherent }
 import ./messages { Message, NodeId }
 

@@ -1,5 +1,5 @@
 // One node's log, which may have holes, and how a new leader merges several of them.
-import ./entries { Entry, Position, Write, WriteId, filler, may_follow }
+import ./entries { Entry, Position, Write, WriteId, empty_entry, may_follow }
 
 pub type Term = Size  // Each election has a higher one.
 pub type Entries = List<Frozen<Entry>?>
@@ -130,7 +130,7 @@ pub fn merge(tails: [Tail], term: Term) -> Tail {
       and if any tail in tails { is_newest(tail, tails) and tail.get(offset) is not none } {
         any tail in tails { is_newest(tail, tails) and tail.get(offset) == held }
       } else {
-        entry.value == filler()
+        entry.value == empty_entry()
       }
   }
 
@@ -146,7 +146,7 @@ pub fn merge(tails: [Tail], term: Term) -> Tail {
     }
 
     if tail.term != newest_term { continue }
-    merged.grow_to(tail.entries.size, Frozen.of(filler()))
+    merged.grow_to(tail.entries.size, Frozen.of(empty_entry()))
     for offset, held in tail.entries {
       if held is not none { merged[offset] = held }
     }
@@ -227,7 +227,7 @@ spec fn is_merged(
   if every at in 0..min(count, tails.size) {
     tails[at].term != term or tails[at].get(offset) is none
   } {
-    entry.value == filler()
+    entry.value == empty_entry()
   } else {
     any at in 0..min(count, tails.size) { tails[at].term == term and tails[at].get(offset) == held }
   }

@@ -5,13 +5,13 @@ fn entry_for(id: WriteId) -> Frozen<Entry> {
 }
 
 // Makes a tail from text such as "1.3", which has writes 1 and 3 with a hole between them. A dash
-// is a filler.
+// is an empty entry.
 fn tail_of(term: Term, text: Str) -> Tail {
   var held = List<Frozen<Entry>?>()
   for symbol in text.bytes {
     held.push(match symbol {
       '.' => none
-      '-' => Frozen.of(filler())
+      '-' => Frozen.of(empty_entry())
       else => entry_for(symbol - '0')
     })
   }
@@ -53,7 +53,7 @@ test "a merge fills each log's holes from the others" {
   expect merge([tail_of(1, "1.3"), tail_of(1, ".2.4")], 2) == tail_of(2, "1234")
 }
 
-test "a merge puts a filler where nobody has an entry" {
+test "a merge puts an empty entry where nobody has an entry" {
   expect merge([tail_of(1, "..3"), tail_of(1, "1")], 2) == tail_of(2, "1-3")
 }
 

@@ -17,9 +17,9 @@ pub const max_delay_ms = 5
 const max_late_delay_ms = 300
 
 // `serial` settles ties, so that a run depends on its seed alone.
-type Arrival<T> { time: Millis, serial: Size, item: T }
+type Scheduled<T> { time: Millis, serial: Size, item: T }
 
-fn arrives_before<T>(first: Arrival<T>, second: Arrival<T>) -> Bool {
+fn arrives_before<T>(first: Scheduled<T>, second: Scheduled<T>) -> Bool {
   (first.time, first.serial) < (second.time, second.serial)
 }
 
@@ -29,7 +29,7 @@ pub type Network<T> {
   pub readonly mended_at: Millis? = none,
   pub readonly traffic: Traffic = Traffic {},
   rng: random.Rng,
-  arrivals: Heap<Arrival<T>> = Heap(),
+  arrivals: Heap<Scheduled<T>> = Heap(),
   next_serial: Size = 0,
 }
   // Whatever else it does, the network makes nothing up.
@@ -59,7 +59,7 @@ pub fn Network.schedule(edit self, delay: Millis, take item: T) {
     identical(waiting, item) or any earlier in (old self).pending() { identical(waiting, earlier) }
   }
 
-  @arrivals.push(Arrival { time: @now + delay, serial: @next_serial, item }, arrives_before)
+  @arrivals.push(Scheduled { time: @now + delay, serial: @next_serial, item }, arrives_before)
   @next_serial += 1
 }
 

@@ -28,11 +28,11 @@ pub type Event =
   | applied(Position)
   | acknowledged(WriteId)  // The write's client can be told that it's committed.
 
-pub type Refusal = not_leader | outside_disk
+pub type SubmitError = not_leader | outside_disk
 
 // `recovered` counts the writes that the leader's own log didn't have in their places, and
-// `fillers` the entries that write nothing, both from the leader's first gap on.
-pub data Election { term: Term, voters: List<NodeId>, recovered: Size, fillers: Size }
+// `left_empty` the entries that write nothing, both from the leader's first gap on.
+pub data Election { term: Term, voters: List<NodeId>, recovered: Size, left_empty: Size }
 
 type Holders = Map<Position, Set<NodeId>>  // Who has stored each uncommitted entry.
 
@@ -191,8 +191,8 @@ pub fn Node.submit(edit self, write: Write) {
       and logs.summarizes(entry, old @log.entries, @config.look_behind)
   }
 
-  if not @is_leader() { fail Refusal.not_leader }
-  if write.range().end > @config.blocks { fail Refusal.outside_disk }
+  if not @is_leader() { fail SubmitError.not_leader }
+  if write.range().end > @config.blocks { fail SubmitError.outside_disk }
 
   if @log.position_of(write.id) is some(earlier) {
     if @replica.is_committed(earlier) { @events.push(:acknowledged(write.id)) }
@@ -328,19 +328,19 @@ fn describe_election(leader: NodeId, votes: Map<NodeId, Tail>, merged: Tail) -> 
   claim result.term == merged.term
 
   own = votes.get(leader) else panic("a candidate votes for itself")
-  var recovered = 0, fillers = 0
+  var recovered = 0, left_empty = 0
   for offset, held in merged.entries {
     entry = held else panic("a merge leaves no holes")
 
     // Two leaders may have put one write in the same place, with different summaries.
     if entry.write is none {
-      fillers += 1
+      left_empty += 1
     } else if own.get(offset)?.write?.id != entry.write?.id {
       recovered += 1
     }
   }
 
-  Election { term: merged.term, voters: votes.keys().sorted(), recovered, fillers }
+  Election { term: merged.term, voters: votes.keys().sorted(), recovered, left_empty }
 }
 
 // Leading

@@ -139,7 +139,7 @@ test "a new leader recovers committed writes that no one log has all of" {
   cluster.write(0, write_at(1, 1), among: [0])
   cluster.write(0, write_at(2, 0), among: [0, 2])
   cluster.elect(1, among: [1, 2])
-  expect cluster.elections[1] == Election { term: 2, voters: [1, 2], recovered: 1, fillers: 1 }
+  expect cluster.elections[1] == Election { term: 2, voters: [1, 2], recovered: 1, left_empty: 1 }
 
   cluster.finish()
   expect cluster.referee.log.map(entry => entry?.write?.id) == [some(0), none, some(2)]
@@ -159,16 +159,16 @@ test "a deposed leader's write doesn't come back beneath one that overtook its p
   expect cluster.referee.log.map(entry => entry?.write?.id) == [none, some(2)]
 }
 
-test "nothing overtakes a filler that isn't committed, since the write may yet return" {
+test "nothing overtakes an empty entry that isn't committed, since the write may yet return" {
   var cluster = led_by_node_0(5)
   cluster.write(0, write_at(0, 0), among: [0])
   cluster.write(0, write_at(1, 0), among: [0, 1, 2])
 
-  // Node 1 puts a filler at position 0, but nobody else adopts its log.
+  // Node 1 puts an empty entry at position 0, but nobody else adopts its log.
   cluster.start_election(1)
   cluster.exchange_where(message => { message.to != 0 and message.body is :ask_vote(_) | :vote(_) })
 
-  expect cluster.elections[1].fillers == 1
+  expect cluster.elections[1].left_empty == 1
   expect cluster.applied[1] == []
 
   cluster.elect(2, among: [0, 2, 3])

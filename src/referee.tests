@@ -1,6 +1,6 @@
 // Each test plays nodes that break one rule, to show that the referee would notice.
 import ./clusters { Cluster }
-import ./entries { filler }
+import ./entries { empty_entry }
 import ./logs { Tail }
 import ./messages { Body, Message }
 import ./samples { disk_blocks, write_at }
@@ -26,7 +26,7 @@ fn Referee.apply(edit self, node: NodeId, order: [Position]) {
 }
 
 fn election_of(term: Term, voters: List<NodeId>) -> Event {
-  :elected(Election { term, voters, recovered: 0, fillers: 0 })
+  :elected(Election { term, voters, recovered: 0, left_empty: 0 })
 }
 
 fn Referee.vote(edit self, voter: NodeId, term: Term, candidate: NodeId) {
@@ -63,7 +63,7 @@ test "a term has one leader, who merged a majority" {
 test "what's committed is what was submitted, once, and the same everywhere" {
   var referee = new_referee()
   referee.observe(0, commit_of(0, write_at(0, 0)))
-  expect referee.observe(1, :committed(0, Frozen.of(filler()))) fails :entries_differ(0)
+  expect referee.observe(1, :committed(0, Frozen.of(empty_entry()))) fails :entries_differ(0)
   expect referee.observe(0, commit_of(1, write_at(0, 0))) fails :committed_twice(0)
   expect referee.observe(0, commit_of(1, write_at(1, 5))) fails :never_submitted(1)
   expect referee.observe(0, :acknowledged(3)) fails :acknowledged_early(3)

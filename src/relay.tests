@@ -1,7 +1,7 @@
-import ./entries { filler }
+import ./entries { empty_entry }
 
 fn append(position: Position, to: NodeId) -> Message {
-  Message { from: 0, to, term: 1, body: :append(position, Frozen.of(filler())) }
+  Message { from: 0, to, term: 1, body: :append(position, Frozen.of(empty_entry())) }
 }
 
 fn commit(position: Position, to: NodeId) -> Message {

@@ -1,4 +1,4 @@
-import ./entries { filler }
+import ./entries { empty_entry }
 import ./samples { LookBehind, Place, Start, disk_blocks, log_of }
 
 // Commits writes of one block each in the given order, and returns what each commit applied.
@@ -42,7 +42,7 @@ test "a write waits for an overlapping one that is itself waiting" {
 }
 
 // One entry of a generated log. Entries are committed in the order of their turns.
-data Planned { place: Place, turn: u8, becomes_filler: Bool }
+data Planned { place: Place, turn: u8, is_left_empty: Bool }
 
 fn share_a_block(first: Place, second: Place) -> Bool {
   first.start < second.start + second.length and second.start < first.start + first.length
@@ -55,9 +55,9 @@ fn model_applied(plan: [Planned], look_behind: Int, committed: Set<Int>) -> List
     var is_free = committed.has(position)
     for at, earlier in plan[..position] {
       is_gap = not committed.has(at)
-      may_write = is_gap or (not applied[at] and not earlier.becomes_filler)
-      if is_gap and (own.becomes_filler or position - at > look_behind) { is_free = false }
-      if may_write and not own.becomes_filler and share_a_block(earlier.place, own.place) {
+      may_write = is_gap or (not applied[at] and not earlier.is_left_empty)
+      if is_gap and (own.is_left_empty or position - at > look_behind) { is_free = false }
+      if may_write and not own.is_left_empty and share_a_block(earlier.place, own.place) {
         is_free = false
       }
     }
@@ -74,7 +74,7 @@ test "a replica applies just what the rule allows, and its disk is those writes 
 ) {
   var log = log_of(plan.map(planned => planned.place), look_behind)
   for position, planned in plan {
-    if planned.becomes_filler { log[position] = filler() }
+    if planned.is_left_empty { log[position] = empty_entry() }
   }
 
   var replica = Replica(disk_blocks), committed = Set<Int>()

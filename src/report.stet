@@ -55,7 +55,7 @@ fn describe_note(note: Note) -> Text {
   match note {
     :elected(node, election) => {
       merged = "merging the logs of {numbered("node", "nodes", election.voters)}"
-      found = "{election.recovered} recovered, {election.fillers} left empty"
+      found = "{election.recovered} recovered, {election.left_empty} left empty"
       "node {node} leads term {election.term}, after {merged} ({found})"
     }
     :crashed(node, was_leader) => "node {node}{if was_leader { ", a leader," } else { "" }} crashes"

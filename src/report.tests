@@ -1,6 +1,6 @@
 import ./nodes { Election }
 
-const election = Election { term: 9, voters: [0, 2, 4], recovered: 3, fillers: 1 }
+const election = Election { term: 9, voters: [0, 2, 4], recovered: 3, left_empty: 1 }
 
 const overtake = Overtake {
   node: 1,

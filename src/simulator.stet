@@ -212,8 +212,8 @@ fn Simulation.deliver(edit self, message: Message) {
 fn Simulation.submit(edit self, id: NodeId, write: Write) {
   if @down.has(id) { return }
   @nodes[id].witness(@history)
-  @nodes[id].submit(write) catch refusal {
-    match refusal {
+  @nodes[id].submit(write) catch error {
+    match error {
       :not_leader => return
       :outside_disk => panic("the clients only write inside the disk")
     }

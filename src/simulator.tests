@@ -250,7 +250,7 @@ test "a crashed leader answers no message, write or tick until it restarts as a 
 test "a long run has merges that recover entries, and merges that fill holes" {
   notes = notes_of(Plan { ..usual, writes: 2000, crashes: 60, faults: Faults { lost: 25 } })
   expect notes.any(note => note is :elected(_, election) and election.recovered > 0)
-  expect notes.any(note => note is :elected(_, election) and election.fillers > 0)
+  expect notes.any(note => note is :elected(_, election) and election.left_empty > 0)
 }
 
 test "writes overtake, but never further than their summaries reach" (

@@ -169,7 +169,7 @@ pub proof fn elect(history: History, node: NodeId, source: Term, log: Entries) {
   require every at: Position {
     if at < log.size {
       entry_in(log, at) is some(entry)
-        and (entry.value == filler() or history.entry(source, at) == entry)
+        and (entry.value == empty_entry() or history.entry(source, at) == entry)
     }
   }
 

@@ -124,12 +124,12 @@ pub proof fn others_leave_alone(
   claim third.extends(first) and third.is_same_for(node, first)
 }
 
-// Any part of a leader's log is coherent, even with fillers among it.
+// Any part of a leader's log is coherent, even with empty entries among it.
 pub proof fn part_is_coherent(history: History, term: Term, log: Entries) {
   require history.is_sound()
   require every at: Position {
     if entry_in(log, at) is some(entry) {
-      entry.value == filler() or history.entry(term, at) == entry
+      entry.value == empty_entry() or history.entry(term, at) == entry
     }
   }
 

@@ -207,7 +207,7 @@ proof fn merge_gives(
 
   claim if at < log.entries.size {
     entry_in(log.entries, at) is some(entry)
-      and (entry.value == entries.filler() or past.entry(source, at) == entry)
+      and (entry.value == entries.empty_entry() or past.entry(source, at) == entry)
   }
 
   claim every voter, tail in votes {
@@ -265,7 +265,7 @@ proof fn merge_is_lawful(
   prove every at: Position {
     if at < log.entries.size {
       entry_in(log.entries, at) is some(entry)
-        and (entry.value == entries.filler() or past.entry(source, at) == entry)
+        and (entry.value == entries.empty_entry() or past.entry(source, at) == entry)
     }
   } by {
     merge_gives(node, votes, tails, merged, log, at)
