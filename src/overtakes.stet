@@ -1,7 +1,9 @@
-// Counts the writes that were applied ahead of earlier entries, and the waiting that this saved.
+// Finds the writes that were applied ahead of earlier entries, and counts the waiting that this
+// saved.
 import ./entries { BlockRange, Position, WriteId }
 import ./messages { NodeId }
 import ./network { Millis }
+import ./referee { Referee }
 
 // A node applied the write at `position` while those at `passed` were still unapplied.
 pub data Overtake {
@@ -10,6 +12,15 @@ pub data Overtake {
   write_id: WriteId,
   range: BlockRange,
   passed: List<Position>,
+} where not passed.is_empty()
+
+// Takes an entry that the node has applied. Returns none if it's empty, or if the referee has seen
+// the node apply all that's before it.
+pub fn find(referee: Referee, node: NodeId, position: Position) -> Overtake? {
+  write = try referee.log[position]?.write
+  passed = referee.unapplied_before(node, position)
+  if passed.is_empty() { return none }
+  Overtake { node, position, write_id: write.id, range: write.range(), passed }
 }
 
 pub type Tally {

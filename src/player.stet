@@ -8,7 +8,7 @@ import ./history { History }
 import ./logs { Term }
 import ./messages { Broadcast, Message, NodeId }
 import ./nodes { Config, Node }
-import ./overtakes { Overtake }
+import ./overtakes
 import ./reads { Answer }
 import ./referee { Referee }
 import ./relay { Relay }
@@ -30,6 +30,7 @@ pub type Remark =
   | answered(NodeId, BlockRange, Answer)
   | decided(WriteId, Fate)
   | held_back(NodeId, Position, Holdup)
+  | released(NodeId, Position, WriteId, BlockRange)  // It was held back, and is applied in order.
 
 pub data FinalDisk { bytes: List<u8>, last_writes: List<WriteId?> }  // The writes are by block.
 
@@ -334,10 +335,11 @@ fn Player.note_advance(edit self, id: NodeId, position: Position) {
     return
   }
 
-  passed = @referee.unapplied_before(id, position)
-  if @held_back.swap_remove((id, position)) or not passed.is_empty() {
-    overtake = Overtake { node: id, position, write_id: write.id, range: write.range(), passed }
+  was_held_back = @held_back.swap_remove((id, position))
+  if overtakes.find(@referee, id, position) is some(overtake) {
     @remarks.push(:noted(:overtook(overtake)))
+  } else if was_held_back {
+    @remarks.push(:released(id, position, write.id, write.range()))
   }
 }
 

@@ -1,6 +1,7 @@
 // Puts a run into words.
 import codec
-import ./entries { BlockRange, WriteId, block_bytes }
+import ./entries { BlockRange, Position, WriteId, block_bytes }
+import ./messages { NodeId }
 import ./network { Millis }
 import ./overtakes { Overtake }
 import ./player { Refusal, Remark, Step }
@@ -39,6 +40,7 @@ fn describe_remark(remark: Remark) -> Text {
       reason = if holdup.is_beyond_summary { "is beyond its summary" } else { "overlaps it" }
       "node {node} holds back entry {position}: entry {holdup.position} {reason}"
     }
+    :released(node, position, write_id, range) => describe_applying(node, position, write_id, range)
   }
 }
 
@@ -66,10 +68,18 @@ fn describe_note(note: Note) -> Text {
 }
 
 fn describe_overtake(overtake: Overtake) -> Text {
-  write = "write {overtake.write_id}, {describe_range(overtake.range)}"
-  applies = "node {overtake.node} applies entry {overtake.position} ({write})"
-  if overtake.passed.is_empty() { return applies }
-  "{applies} ahead of {numbered("entry", "entries", overtake.passed)}"
+  Overtake { node, position, write_id, range, passed } = overtake
+  applying = describe_applying(node, position, write_id, range)
+  "{applying} ahead of {numbered("entry", "entries", passed)}"
+}
+
+fn describe_applying(
+  node: NodeId,
+  position: Position,
+  write_id: WriteId,
+  range: BlockRange,
+) -> Text {
+  "node {node} applies entry {position} (write {write_id}, {describe_range(range)})"
 }
 
 fn describe_range(range: BlockRange) -> Text {

@@ -258,11 +258,7 @@ fn Simulation.handle_events(edit self, id: NodeId) {
 
 fn Simulation.note_applied(edit self, id: NodeId, position: Position) {
   @tally.note_first_gap(id, @nodes[id].replica.first_gap, @network.now)
-  write = @referee.log[position]?.write else return
-  passed = @referee.unapplied_before(id, position)
-  if passed.is_empty() { return }
-
-  overtake = Overtake { node: id, position, write_id: write.id, range: write.range(), passed }
+  overtake = overtakes.find(@referee, id, position) else return
   @tally.note(overtake, @network.now)
   @notes.push(:overtook(overtake))
 }
