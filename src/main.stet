@@ -3,13 +3,15 @@
 import cli
 import io
 import system
+import ./cluster { Stuck }
 import ./network { Faults, Millis, Percent }
 import ./nodes { Config, Count }
+import ./notes { Note }
 import ./player
 import ./referee { Violation }
 import ./report
 import ./script { BadLine }
-import ./simulator { Note, Outcome, Plan, Stuck }
+import ./simulator { Outcome, Plan }
 
 // Simulates a replicated disk that commits and applies writes around gaps in its log.
 data Options {

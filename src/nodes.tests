@@ -1,17 +1,17 @@
 import random
-import ./clusters { Cluster }
+import ./manual_cluster { ManualCluster }
 import ./samples { LookBehind, write_at }
 
 test "a node leads once a majority has voted, and not before" {
   (size, needed) = each((1, 1), (2, 2), (3, 2), (4, 3), (5, 3))
   voters = each(1..=size)
-  var cluster = Cluster(size)
+  var cluster = ManualCluster(size)
   cluster.elect(0, among: List.filled_by(voters, id => id))
   expect cluster.nodes[0].is_leader() == (voters >= needed)
 }
 
 test "a vote that arrives twice counts once" {
-  var cluster = Cluster(5)
+  var cluster = ManualCluster(5)
   cluster.start_election(0)
   request = cluster.in_flight[0]
   cluster.deliver(request)
@@ -20,7 +20,7 @@ test "a vote that arrives twice counts once" {
 }
 
 test "a node remembers its vote through a crash" {
-  var cluster = Cluster(3)
+  var cluster = ManualCluster(3)
   cluster.elect(0, among: [0, 1])
   cluster.nodes[1].crash()
   cluster.elect(2, among: [1, 2])
@@ -28,7 +28,7 @@ test "a node remembers its vote through a crash" {
 }
 
 test "a leader steps down when it hears of a later term, or crashes" {
-  var cluster = Cluster(3)
+  var cluster = ManualCluster(3)
   cluster.elect(0, among: [0, 1, 2])
   cluster.elect(1, among: [0, 1, 2])
   expect cluster.leaders() == [1]
@@ -39,7 +39,7 @@ test "a leader steps down when it hears of a later term, or crashes" {
 }
 
 test "ticks alone elect a leader, whose heartbeats keep it in office" {
-  var cluster = Cluster(3)
+  var cluster = ManualCluster(3)
   for _ in 0..200 {
     for id in 0..3 { cluster.tick(id) }
     cluster.exchange([0, 1, 2])
@@ -48,8 +48,8 @@ test "ticks alone elect a leader, whose heartbeats keep it in office" {
   expect cluster.elections.size == 1
 }
 
-fn led_by_node_0(size: Count) -> Cluster {
-  var cluster = Cluster(size)
+fn led_by_node_0(size: Count) -> ManualCluster {
+  var cluster = ManualCluster(size)
   cluster.elect(0, among: List.filled_by(size, id => id))
   cluster
 }
@@ -230,7 +230,7 @@ test "a message from an earlier term changes nothing, and only a heartbeat gets 
 type ClusterSize = Int where 1 <= it <= 5
 
 // Takes one random step. A message may arrive many terms late, twice or never.
-fn disturb(edit cluster: Cluster, edit rng: random.Rng, edit writes: List<Write>) {
+fn disturb(edit cluster: ManualCluster, edit rng: random.Rng, edit writes: List<Write>) {
   node = rng.below(cluster.nodes.size)
   match rng.below(100) {
     0..=2 => cluster.start_election(node)
@@ -249,7 +249,7 @@ fn disturb(edit cluster: Cluster, edit rng: random.Rng, edit writes: List<Write>
   }
 }
 
-fn deliver_one(edit cluster: Cluster, edit rng: random.Rng, among_newest: Int) {
+fn deliver_one(edit cluster: ManualCluster, edit rng: random.Rng, among_newest: Int) {
   if cluster.in_flight.is_empty() { return }
   at = cluster.in_flight.size - 1 - rng.below(min(among_newest, cluster.in_flight.size))
   message = cluster.in_flight.remove(at)
@@ -263,7 +263,7 @@ test "no rule breaks, whatever the network does and whoever crashes or stands fo
   look_behind: LookBehind,
 ) {
   for round in 0..5 {
-    var cluster = Cluster(size, look_behind), rng = random.stream(seed, round)
+    var cluster = ManualCluster(size, look_behind), rng = random.stream(seed, round)
     var writes = List<Write>()
     for _ in 0..400 { disturb(edit cluster, edit rng, edit writes) }
     cluster.finish()
@@ -276,7 +276,7 @@ test "once the network is sound, any one node's clock is enough for all to catch
   size: ClusterSize,
   look_behind: LookBehind,
 ) {
-  var cluster = Cluster(size, look_behind), rng = random.new(seed), writes = List<Write>()
+  var cluster = ManualCluster(size, look_behind), rng = random.new(seed), writes = List<Write>()
   for _ in 0..400 { disturb(edit cluster, edit rng, edit writes) }
   cluster.in_flight.clear()
 

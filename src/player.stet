@@ -1,20 +1,20 @@
 // Plays a script on a cluster, with the referee watching. Nothing happens unless a line asks for
 // it, and after each line, messages flow until nothing more can change.
 import random
+import ./cluster { Action, Cluster, Stuck }
 import ./copies
 import ./entries { BlockRange, Position, Write, WriteId, block_bytes }
 import ./guarantees
-import ./history { History }
 import ./logs { Term }
-import ./messages { Broadcast, Message, NodeId }
-import ./nodes { Config, Node }
+import ./messages { Broadcast, NodeId }
+import ./nodes { Config }
+import ./notes { Note }
 import ./overtakes
 import ./reads { Answer }
 import ./referee { Referee }
 import ./relay { Relay }
 import ./replica { Holdup }
 import ./script { Command, Line }
-import ./simulator { Note, Stuck }
 
 pub type Step = line(number: Size) | end
 
@@ -36,7 +36,7 @@ pub data FinalDisk { bytes: List<u8>, last_writes: List<WriteId?> }  // The writ
 
 type Player {
   config: Config,
-  nodes: List<Node>,
+  cluster: Cluster,
   relay: Relay = Relay(),
   referee: Referee,
   next_write: WriteId = 0,
@@ -49,14 +49,11 @@ type Player {
   remarks: List<Remark> = [],
   fates: List<(WriteId, Fate)> = [],
   advanced: Set<(NodeId, Position)> = Set(),  // The entries that nodes have committed or applied.
-
-  history: ProofOnly<History>,
 }
-  // As in any run, the nodes' steps make up one sound history, and each message was really sent.
-  claim guarantees.is_cluster(@history, @nodes)
-  claim every method { @history.extends(old @history) }
-  claim @relay.is_backed_by(@history)
-  claim every write_id in @acknowledged { @history.has_chosen_write(write_id) }
+  // The history only grows, and each message on its way was really sent.
+  claim every method { @cluster.history.extends(old @cluster.history) }
+  claim @relay.is_backed_by(@cluster.history)
+  claim every write_id in @acknowledged { @cluster.history.has_chosen_write(write_id) }
 
 // Passes each remark to `tell` as its step ends. Fails if a rule is broken, or the cluster is
 // stuck.
@@ -79,9 +76,8 @@ pub fn play<E>(config: Config, lines: [Line], tell: fn(Step, Remark) fails E) ->
 fn Player.new(config: Config) -> Player {
   var player = Player {
     config,
-    nodes: List.filled_by(config.nodes, id => Node(id, config, random.new(0))),
+    cluster: Cluster(config, _ => random.new(0)),
     referee: Referee(config),
-    history: proof_only(history.start(config.nodes)),
   }
 
   // The first election is a real one, but goes unreported.
@@ -97,7 +93,7 @@ fn Player.play_line(edit self, command: Command) -> List<Remark> {
 
 // The step after the last line, which lets every node catch up.
 fn Player.play_end(edit self) -> List<Remark> {
-  for id in 0..@nodes.size { @restart(id) }
+  for id in 0..@cluster.nodes.size { @restart(id) }
   @relay.lift_all()
   if @leader() is none { @hold_election(0) }
   @close_step()
@@ -107,11 +103,11 @@ fn Player.finish(self) -> FinalDisk {
   // The disk that's reported is the right one, and every node has it.
   claim if succeeds {
     result.bytes == @referee.expected_disk()
-      and every node in @nodes { node.replica.bytes() == result.bytes }
+      and every node in @cluster.nodes { node.replica.bytes() == result.bytes }
   }
 
   if not (@undecided.is_empty() and @referee.all_caught_up()) { fail Stuck {} }
-  disks = @nodes.map(node => node.replica.bytes())
+  disks = @cluster.nodes.map(node => node.replica.bytes())
   @referee.check_disks(disks)
   FinalDisk {
     bytes: disks[0],
@@ -143,7 +139,7 @@ fn Player.write(edit self, range: BlockRange, byte: u8, without: [NodeId]) {
 fn Player.copy_blocks(edit self, source: BlockRange, target: Size, without: [NodeId]) {
   id = @take_write_id()
   leader = @leader() else fail Refusal.no_leader
-  draft = copies.draft(source, @nodes[leader].replica, @nodes[leader].log)
+  draft = copies.draft(source, @cluster.nodes[leader].replica, @cluster.nodes[leader].log)
 
   // A merge could drop an uncommitted entry and keep the copy, but only from a log that has the
   // copy alone. Unless that entry is withheld, each follower gets it first, so there's no such log.
@@ -151,19 +147,19 @@ fn Player.copy_blocks(edit self, source: BlockRange, target: Size, without: [Nod
     if @relay.is_withheld_from_any(position) { fail Refusal.source_in_doubt(position) }
   }
 
-  write = draft.write(id, target, @nodes[leader].replica, @nodes[leader].log)
+  write = draft.write(id, target, @cluster.nodes[leader].replica, @cluster.nodes[leader].log)
   @enter(leader, write, without)
 }
 
 fn Player.take_write_id(edit self) -> WriteId { replace(edit @next_write, @next_write + 1) }
 
 fn Player.enter(edit self, leader: NodeId, write: Write, without: [NodeId]) {
-  position = @nodes[leader].log.size()
+  position = @cluster.nodes[leader].log.size()
   @remarks.push(:entered(write.id, position))
 
   // A node that has yet to join this leader will get the entry with the rest of the log.
   for id in without {
-    if id != leader and @nodes[id].log.term == @nodes[leader].term {
+    if id != leader and @cluster.nodes[id].log.term == @cluster.nodes[leader].term {
       @relay.raise(:withheld(position, from: id))
     }
   }
@@ -173,10 +169,10 @@ fn Player.enter(edit self, leader: NodeId, write: Write, without: [NodeId]) {
 
 fn Player.crash(edit self, id: NodeId) {
   if @relay.is_down(id) { return }
-  was_leader = @nodes[id].is_leader()
+  was_leader = @cluster.nodes[id].is_leader()
   if was_leader { @relay.lose_waiting() }
   @remarks.push(:noted(:crashed(id, was_leader)))
-  @nodes[id].crash()
+  @cluster.crash(id)
   @relay.raise(:down(id))
 }
 
@@ -193,28 +189,34 @@ fn Player.elect(edit self, id: NodeId) {
 }
 
 fn Player.read(edit self, id: NodeId, range: BlockRange) {
-  require id < @nodes.size
+  require id < @cluster.nodes.size
 
   if @relay.is_down(id) { fail Refusal.down(id) }
   leader = @leader() else fail Refusal.no_leader
   if not @is_majority_up() { fail Refusal.no_majority }
-  proof guarantees.latest_leader_has_commits(@history, @nodes, leader, id)
-  @remarks.push(:answered(id, range, reads.answer(@nodes[id].replica, @nodes[leader].log, range)))
+  proof guarantees.latest_leader_has_commits(@cluster.history, @cluster.nodes, leader, id)
+  @remarks.push(
+    :answered(
+      id,
+      range,
+      reads.answer(@cluster.nodes[id].replica, @cluster.nodes[leader].log, range),
+    )
+  )
 }
 
 fn Player.is_majority_up(self) -> Bool {
-  @config.is_majority(@nodes.count(node => not @relay.is_down(node.id)))
+  @config.is_majority(@cluster.nodes.count(node => not @relay.is_down(node.id)))
 }
 
 fn Player.latest_term(self) -> Term {
-  @nodes.map(node => node.term).max() else panic("a cluster has nodes")
+  @cluster.nodes.map(node => node.term).max() else panic("a cluster has nodes")
 }
 
 fn Player.leader(self) -> NodeId? {
-  claim if result is some(id) { guarantees.is_latest_leader(@nodes, id) }
+  claim if result is some(id) { guarantees.is_latest_leader(@cluster.nodes, id) }
 
   term = @latest_term()
-  @nodes.find_where(node => node.is_leader() and node.term == term)
+  @cluster.nodes.find_where(node => node.is_leader() and node.term == term)
 }
 
 // Nodes
@@ -222,10 +224,7 @@ fn Player.leader(self) -> NodeId? {
 fn Player.submit(edit self, leader: NodeId, write: Write) {
   @referee.note_submitted(write)
   @undecided.add(write.id)
-  @nodes[leader].witness(@history)
-  @nodes[leader].submit(write) catch _ { panic("a leader takes any write that fits the disk") }
-  @history = @nodes[leader].history
-  @handle_events(leader)
+  @act(leader, :submit(write))
 }
 
 // A candidate asks the nodes in order, and their votes come back in order. So it merges the logs of
@@ -233,13 +232,7 @@ fn Player.submit(edit self, leader: NodeId, write: Write) {
 fn Player.hold_election(edit self, id: NodeId) {
   @relay.lose_waiting()
   @has_held_election = true
-  term = @latest_term() + 1
-  @nodes[id].witness(@history)
-  @nodes[id].stand_in(term)
-  prove @nodes[id].history.extends(@history)
-  prove every node in @nodes { @nodes[id].history.extends(node.history) }
-  @history = @nodes[id].history
-  @handle_events(id)
+  @act(id, :stand_in(@latest_term() + 1))
 }
 
 // A node that has just joined a leader only learns what's committed from the next heartbeat. The
@@ -248,7 +241,7 @@ fn Player.settle(edit self) {
   loop {
     joined = @deliver_all()
     if joined.is_empty() { return }
-    @tick(@leader() else panic("a node has just joined a leader"))
+    @act(@leader() else panic("a node has just joined a leader"), :tick)
     @relay.lose_in_flight(except_to: joined)
   }
 }
@@ -259,31 +252,17 @@ fn Player.deliver_all(edit self) -> Set<NodeId> {
   var joined = Set<NodeId>()
   while @relay.next() is some(message) {
     if message.body is :adopt(_, _) { joined.add(message.to) }
-    @deliver(message)
+    @act(message.to, :receive(message))
   }
 
   joined
 }
 
-fn Player.deliver(edit self, message: Message) {
-  proved require @history.backs(message)
+fn Player.act(edit self, id: NodeId, action: Action) {
+  proved require @cluster.allows(id, action)
 
-  @nodes[message.to].witness(@history)
-  @nodes[message.to].receive(message)
-  @history = @nodes[message.to].history
-  @handle_events(message.to)
-}
-
-fn Player.tick(edit self, id: NodeId) {
-  @nodes[id].witness(@history)
-  @nodes[id].tick()
-  @history = @nodes[id].history
-  @handle_events(id)
-}
-
-fn Player.handle_events(edit self, id: NodeId) {
-  for event in @nodes[id].take_events() {
-    @referee.watch(@nodes, id, event)
+  for event in @cluster.act(id, action) {
+    @referee.watch(@cluster.nodes, id, event)
     match event {
       :sent(message) => @relay.send(message)
       :broadcast(broadcast) => @send_to_others(broadcast)
@@ -301,10 +280,10 @@ fn Player.handle_events(edit self, id: NodeId) {
 // of those entries, since every node has to join it first, and then gets a heartbeat that has them
 // all.
 fn Player.send_to_others(edit self, broadcast: Broadcast) {
-  proved require every to: NodeId { @history.backs(broadcast.copy_for(to)) }
+  proved require every to: NodeId { @cluster.history.backs(broadcast.copy_for(to)) }
 
   if @has_held_election and broadcast.body is :commit(_) { return }
-  for to in 0..@nodes.size {
+  for to in 0..@cluster.nodes.size {
     if to != broadcast.from { @relay.send(broadcast.copy_for(to)) }
   }
 }
@@ -313,7 +292,7 @@ fn Player.send_to_others(edit self, broadcast: Broadcast) {
 
 // A new leader acknowledges again any write that it didn't know to be committed.
 fn Player.note_acknowledged(edit self, write_id: WriteId) {
-  proved require @history.has_chosen_write(write_id)
+  proved require @cluster.history.has_chosen_write(write_id)
 
   @undecided.swap_remove(write_id)
   if @acknowledged.add(write_id) { @fates.push((write_id, :acknowledged)) }
@@ -321,7 +300,7 @@ fn Player.note_acknowledged(edit self, write_id: WriteId) {
 
 // A majority joins the new leader within this step, so no later merge can bring these writes back.
 fn Player.note_dropped(edit self, leader: NodeId) {
-  for write_id in @undecided.filter(id => @nodes[leader].log.position_of(id) is none) {
+  for write_id in @undecided.filter(id => @cluster.nodes[leader].log.position_of(id) is none) {
     @undecided.swap_remove(write_id)
     @fates.push((write_id, :dropped))
   }
@@ -329,7 +308,7 @@ fn Player.note_dropped(edit self, leader: NodeId) {
 
 fn Player.note_advance(edit self, id: NodeId, position: Position) {
   write = @referee.log[position]?.write else return
-  if @nodes[id].replica.holdup(position) is some(holdup) {
+  if @cluster.nodes[id].replica.holdup(position) is some(holdup) {
     @held_back.add((id, position))
     @remarks.push(:held_back(id, position, holdup))
     return

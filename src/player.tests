@@ -151,7 +151,7 @@ test "a script fails if any node's disk is wrong at the end" {
   var player = Player(config)
   _ = player.play_line(:write(BlockRange { start: 0, end: 1 }, 0xaa, without: [2]))
   _ = player.play_end()
-  player.nodes[id] = Node(id, config, random.new(0))
+  cluster.wipe(edit player.cluster, id, config)
   expect player.finish() fails Violation(:disk_differs(id))
 }
 
@@ -373,12 +373,13 @@ test "once a line has settled, more heartbeats would change nothing" (seed: u64,
     leader = player.leader() else continue
     var later = copy player
     for _ in 0..3 {
-      later.tick(leader)
+      later.act(leader, :tick)
       expect later.close_step() == []
     }
 
-    for id, node in later.nodes {
-      expect node.log == player.nodes[id].log and node.replica == player.nodes[id].replica
+    for id, node in later.cluster.nodes {
+      expect node.log == player.cluster.nodes[id].log
+        and node.replica == player.cluster.nodes[id].replica
     }
   }
 }

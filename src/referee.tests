@@ -1,5 +1,5 @@
 // Each test plays nodes that break one rule, to show that the referee would notice.
-import ./clusters { Cluster }
+import ./manual_cluster { ManualCluster }
 import ./entries { empty_entry }
 import ./logs { Tail }
 import ./messages { Body, Message }
@@ -70,19 +70,19 @@ test "what's committed is what was submitted, once, and the same everywhere" {
 }
 
 // Makes the leader believe that `follower` has stored its first entry.
-fn Cluster.forge_stored(edit self, leader: NodeId, follower: NodeId) {
+fn ManualCluster.forge_stored(edit self, leader: NodeId, follower: NodeId) {
   @deliver(Message { from: follower, to: leader, term: @nodes[leader].term, body: :stored(0) })
 }
 
 test "an entry that just half of the nodes hold isn't committed" {
-  var cluster = Cluster(4)
+  var cluster = ManualCluster(4)
   cluster.elect(0, among: [0, 1, 2, 3])
   cluster.write(0, write_at(0, 0), among: [0, 1])
   expect cluster.forge_stored(0, follower: 2) fails :minority_holds(0)
 }
 
 test "a node that has the entry in a log of an earlier term doesn't count as holding it" {
-  var cluster = Cluster(3)
+  var cluster = ManualCluster(3)
   cluster.elect(0, among: [0, 1, 2])
   cluster.submit(0, write_at(0, 0))
   _ = cluster.delay_where([0, 1], message => message.body is :stored(_))

@@ -3,10 +3,11 @@ import codec
 import ./entries { BlockRange, Position, WriteId, block_bytes }
 import ./messages { NodeId }
 import ./network { Millis }
+import ./notes { Note }
 import ./overtakes { Overtake }
 import ./player { Refusal, Remark, Step }
 import ./referee { Violation }
-import ./simulator { Note, Outcome, Plan, patience_ms }
+import ./simulator { Outcome, Plan, patience_ms }
 
 pub fn heading(plan: Plan) -> Text {
   config = plan.config

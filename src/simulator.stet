@@ -2,13 +2,14 @@
 // write is acknowledged and every node has caught up. A run depends only on its plan.
 import random
 import ./clients { Clients }
+import ./cluster { Action, Cluster, Stuck }
 import ./entries { Position, Write, WriteId }
-import ./guarantees
 import ./history { History }
 import ./messages { Message, NodeId }
 import ./network { Faults, Millis, Network, Traffic, max_delay_ms }
-import ./nodes { Config, Count, Election, Node }
-import ./overtakes { Overtake, Tally }
+import ./nodes { Config, Count }
+import ./notes { Note }
+import ./overtakes { Tally }
 import ./referee { Referee }
 
 const tick_ms = 2 * max_delay_ms
@@ -28,14 +29,6 @@ pub data Plan {
   faults: Faults,
 }
 
-// Something that's worth telling the user about.
-pub type Note =
-  | elected(NodeId, Election)
-  | crashed(NodeId, was_leader: Bool)
-  | restarted(NodeId)
-  | overtook(Overtake)
-  | network_mended
-
 pub data Outcome {
   duration: Millis,
   elections: Size,
@@ -47,9 +40,6 @@ pub data Outcome {
   last_writes: List<WriteId?>,  // by block
 }
 
-// The cluster made no progress, though the network was sound.
-pub data Stuck {}
-
 type Arrival =
   | message(Message)
   | request(NodeId, Write)
@@ -59,7 +49,7 @@ type Arrival =
   | restart(NodeId)
 
 type Simulation {
-  nodes: List<Node>,
+  cluster: Cluster,
   network: Network<Arrival>,
   clients: Clients,
   referee: Referee,
@@ -71,12 +61,10 @@ type Simulation {
   elections: Size = 0,
   tally: Tally,
   notes: List<Note> = [],
-  history: ProofOnly<History>,
 }
-  // All the nodes' steps make up one sound history, and each message on its way was really sent.
-  claim guarantees.is_cluster(@history, @nodes)
-  claim every method { @history.extends(old @history) }
-  claim every arrival in @network.pending() { is_genuine(@history, arrival) }
+  // The history only grows, and each message on its way was really sent.
+  claim every method { @cluster.history.extends(old @cluster.history) }
+  claim every arrival in @network.pending() { is_genuine(@cluster.history, arrival) }
 
 // Passes each note to `tell` as it happens. Fails if a rule is broken, or the cluster is stuck.
 pub fn run<E>(plan: Plan, tell: fn(Millis, Note) fails E) -> Outcome {
@@ -102,19 +90,21 @@ fn Simulation.new(plan: Plan) -> Simulation {
   crash_points =
     List.filled_by(plan.crashes, _ => Size(rng.between(0, plan.writes))).sorted().reversed()
   Simulation {
-    nodes: List.filled_by(config.nodes, id => Node(id, config, random.stream(plan.seed, 3 + id))),
+    cluster: Cluster(config, id => random.stream(plan.seed, 3 + id)),
     network: network.new<Arrival>(plan.faults, random.stream(plan.seed, 0)),
     clients: Clients(plan.writes, plan.clients, config.blocks, random.stream(plan.seed, 1)),
     referee: Referee(config),
     rng,
     crash_points,
     tally: Tally(config.nodes),
-    history: proof_only(history.start(config.nodes)),
   }
 }
 
 fn Simulation.start(edit self) {
-  for id in 0..@nodes.size { @network.schedule(id * tick_ms / @nodes.size, :tick(id)) }
+  for id in 0..@cluster.nodes.size {
+    @network.schedule(id * tick_ms / @cluster.nodes.size, :tick(id))
+  }
+
   @make_writes()
 }
 
@@ -125,12 +115,12 @@ fn Simulation.is_over(self) -> Bool {
 fn Simulation.finish(self) -> Outcome {
   // Each node's disk is reported, and is the right one.
   claim if succeeds {
-    result.disks.size == @nodes.size and every id, node in @nodes {
+    result.disks.size == @cluster.nodes.size and every id, node in @cluster.nodes {
       node.replica.bytes() == result.disks[id] and result.disks[id] == @referee.expected_disk()
     }
   }
 
-  disks = @nodes.map(node => node.replica.bytes())
+  disks = @cluster.nodes.map(node => node.replica.bytes())
   @referee.check_disks(disks)
   Outcome {
     duration: @network.now,
@@ -141,7 +131,7 @@ fn Simulation.finish(self) -> Outcome {
     time_saved: @tally.time_saved,
     disks,
     last_writes: List.filled_by(
-      @nodes[0].replica.disk.size,
+      @cluster.nodes[0].replica.disk.size,
       block => @referee.last_write_to(0, block),
     ),
   }
@@ -182,14 +172,14 @@ fn Simulation.ask(edit self, leader: NodeId?, write: Write) {
   if leader is some(id) {
     @network.send(:request(id, write))
   } else {
-    for id in 0..@nodes.size { @network.send(:request(id, write)) }
+    for id in 0..@cluster.nodes.size { @network.send(:request(id, write)) }
   }
 
   @network.schedule(retry_ms, :retry(write.id))
 }
 
 fn Simulation.hear_answer(edit self, id: NodeId, write_id: WriteId) {
-  proved require @history.has_chosen_write(write_id)
+  proved require @cluster.history.has_chosen_write(write_id)
 
   if not @clients.acknowledge(write_id) { return }
   @last_to_answer = id
@@ -200,49 +190,29 @@ fn Simulation.hear_answer(edit self, id: NodeId, write_id: WriteId) {
 // Nodes
 
 fn Simulation.deliver(edit self, message: Message) {
-  proved require @history.backs(message)
+  proved require @cluster.history.backs(message)
 
-  if @down.has(message.to) { return }
-  @nodes[message.to].witness(@history)
-  @nodes[message.to].receive(message)
-  @history = @nodes[message.to].history
-  @handle_events(message.to)
+  if not @down.has(message.to) { @act(message.to, :receive(message)) }
 }
 
 fn Simulation.submit(edit self, id: NodeId, write: Write) {
-  if @down.has(id) { return }
-  @nodes[id].witness(@history)
-  @nodes[id].submit(write) catch error {
-    match error {
-      :not_leader => return
-      :outside_disk => panic("the clients only write inside the disk")
-    }
-  }
-
-  prove @nodes[id].history.extends(@history)
-  @history = @nodes[id].history
-  @handle_events(id)
+  if not @down.has(id) and @cluster.nodes[id].is_leader() { @act(id, :submit(write)) }
 }
 
 fn Simulation.tick(edit self, id: NodeId) {
   @network.schedule(tick_ms, :tick(id))
   if @down.has(id) { return }
-  if @is_unlucky(id) {
-    @crash(id)
-  } else {
-    @nodes[id].witness(@history)
-    @nodes[id].tick()
-    @history = @nodes[id].history
-    @handle_events(id)
-  }
+  if @is_unlucky(id) { @crash(id) } else { @act(id, :tick) }
 }
 
-fn Simulation.handle_events(edit self, id: NodeId) {
-  for event in @nodes[id].take_events() {
-    @referee.watch(@nodes, id, event)
+fn Simulation.act(edit self, id: NodeId, action: Action) {
+  proved require @cluster.allows(id, action)
+
+  for event in @cluster.act(id, action) {
+    @referee.watch(@cluster.nodes, id, event)
     match event {
       :sent(message) => @network.send(:message(message))
-      :broadcast(broadcast) => for to in 0..@nodes.size {
+      :broadcast(broadcast) => for to in 0..@cluster.nodes.size {
         if to != id { @network.send(:message(broadcast.copy_for(to))) }
       }
       :acknowledged(write_id) => @network.send(:answer(id, write_id))
@@ -257,7 +227,7 @@ fn Simulation.handle_events(edit self, id: NodeId) {
 }
 
 fn Simulation.note_applied(edit self, id: NodeId, position: Position) {
-  @tally.note_first_gap(id, @nodes[id].replica.first_gap, @network.now)
+  @tally.note_first_gap(id, @cluster.nodes[id].replica.first_gap, @network.now)
   overtake = overtakes.find(@referee, id, position) else return
   @tally.note(overtake, @network.now)
   @notes.push(:overtook(overtake))
@@ -270,13 +240,13 @@ fn Simulation.note_applied(edit self, id: NodeId, position: Position) {
 fn Simulation.is_unlucky(edit self, id: NodeId) -> Bool {
   due = @crash_points.last() else return false
   if @clients.acknowledged() < due { return false }
-  @rng.below(if @nodes[id].is_leader() { 2 } else { 2 * @nodes.size }) == 0
+  @rng.below(if @cluster.nodes[id].is_leader() { 2 } else { 2 * @cluster.nodes.size }) == 0
 }
 
 fn Simulation.crash(edit self, id: NodeId) {
   @crash_points.pop()
-  @notes.push(:crashed(id, was_leader: @nodes[id].is_leader()))
-  @nodes[id].crash()
+  @notes.push(:crashed(id, was_leader: @cluster.nodes[id].is_leader()))
+  @cluster.crash(id)
   @down.add(id)
   @network.schedule(@rng.between(min_downtime_ms, max_downtime_ms), :restart(id))
 }

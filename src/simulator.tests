@@ -1,4 +1,6 @@
 import ./logs { Tail, Term }
+import ./nodes { Node }
+import ./overtakes { Overtake }
 import ./replica { Replica }
 import ./samples { LookBehind, write_at }
 
@@ -79,7 +81,7 @@ test "every disk ends as all the clients' writes, each applied once and in log o
     }
   })
 
-  order = ended.nodes[0].log.entries.filter_map(held => held?.write?.id)
+  order = ended.cluster.nodes[0].log.entries.filter_map(held => held?.write?.id)
   expect order.sorted() == List.filled_by(writes, id => id)
 
   var disk = List.filled(blocks * 16, u8(0)), last_writes = List<WriteId?>()
@@ -101,19 +103,18 @@ fn Simulation.take_steps(edit self, count: Size) {
   for _ in 0..count { @step() }
 }
 
-fn Simulation.wipe(edit self, id: NodeId) { @nodes[id] = Node(id, usual.config, random.new(0)) }
-
 test "a run fails if any node's disk is wrong at the end" {
   id = each(0..3)
   var simulation = run_steps(usual, _ => {})
-  simulation.wipe(id)
+  cluster.wipe(edit simulation.cluster, id, usual.config)
   expect simulation.finish() fails :disk_differs(id)
 }
 
 test "a run fails as soon as a node breaks a rule" {
   var simulation = run_steps(Plan { ..usual, crashes: 0, faults: Faults {} }, _ => {})
-  id = simulation.nodes.find_where(node => not node.is_leader()) else panic("one node leads")
-  simulation.wipe(id)
+  id = simulation.cluster.nodes.find_where(node => not node.is_leader())
+    else panic("one node leads")
+  cluster.wipe(edit simulation.cluster, id, usual.config)
   expect simulation.take_steps(1000) fails :applied_twice(id, 0)
 }
 
@@ -209,14 +210,14 @@ test "a crashed node stops leading, and stays as it was until it restarts" (seed
     for note in simulation.notes {
       :crashed(id, was_leader) = note else continue
       expect was_leader == was_leading[id]
-      down[id] = saved_by(simulation.nodes[id])
+      down[id] = saved_by(simulation.cluster.nodes[id])
     }
 
-    for id, node in simulation.nodes { was_leading[id] = node.is_leader() }
+    for id, node in simulation.cluster.nodes { was_leading[id] = node.is_leader() }
 
     for id, saved in down {
-      expect not simulation.nodes[id].is_leader()
-      expect saved_by(simulation.nodes[id]) == saved
+      expect not simulation.cluster.nodes[id].is_leader()
+      expect saved_by(simulation.cluster.nodes[id]) == saved
     }
 
     for note in simulation.notes {
@@ -229,8 +230,9 @@ test "a crashed node stops leading, and stays as it was until it restarts" (seed
 
 test "a crashed leader answers no message, write or tick until it restarts as a follower" {
   var simulation = run_steps(Plan { ..usual, crashes: 0, faults: Faults {} }, _ => {})
-  id = simulation.nodes.find_where(node => node.is_leader()) else panic("a calm run has a leader")
-  saved = saved_by(simulation.nodes[id])
+  id = simulation.cluster.nodes.find_where(node => node.is_leader())
+    else panic("a calm run has a leader")
+  saved = saved_by(simulation.cluster.nodes[id])
   sent = simulation.network.traffic.sent
   request = Message { from: (id + 1) % 3, to: id, term: saved.term + 1, body: :ask_vote(0) }
 
@@ -239,8 +241,8 @@ test "a crashed leader answers no message, write or tick until it restarts as a 
   simulation.submit(id, write_at(usual.writes, 0))
   for _ in 0..100 { simulation.tick(id) }
   simulation.restart(id)
-  expect not simulation.nodes[id].is_leader()
-  expect saved_by(simulation.nodes[id]) == saved
+  expect not simulation.cluster.nodes[id].is_leader()
+  expect saved_by(simulation.cluster.nodes[id]) == saved
   expect simulation.network.traffic.sent == sent
 
   simulation.deliver(request)
@@ -289,7 +291,7 @@ test "the overtakes that are reported, and the time that they saved, are what th
     for note in simulation.notes {
       :overtook(overtake) = note else continue
       Overtake { node: id, position, passed, .. } = overtake
-      node = simulation.nodes[id]
+      node = simulation.cluster.nodes[id]
       write = node.log.get(position)?.write else panic("only a write overtakes")
       expect (overtake.write_id, overtake.range) == (write.id, write.range())
       expect node.replica.has_applied(position) and not before[id].has_applied(position)
@@ -298,8 +300,10 @@ test "the overtakes that are reported, and the time that they saved, are what th
       ahead.push(overtake)
     }
 
-    ahead.retain(overtake => overtake.position > simulation.nodes[overtake.node].replica.first_gap)
-    for id, node in simulation.nodes {
+    ahead.retain(
+      overtake => overtake.position > simulation.cluster.nodes[overtake.node].replica.first_gap
+    )
+    for id, node in simulation.cluster.nodes {
       for at in node.replica.first_gap..node.log.size() {
         expect node.replica.has_applied(at)
           == ahead.any(overtake => overtake.node == id and overtake.position == at)

@@ -6,7 +6,7 @@ import ./nodes { Config, Count, Election, Node }
 import ./referee { Referee }
 import ./samples { disk_blocks }
 
-pub data Cluster {
+pub data ManualCluster {
   nodes: List<Node>,
   referee: Referee,
   in_flight: List<Message> = [],
@@ -15,16 +15,16 @@ pub data Cluster {
   applied: List<List<Position>>,  // What each node has applied, in order.
 }
 
-pub fn Cluster.new(size: Count, look_behind: Size = 2) -> Cluster {
+pub fn ManualCluster.new(size: Count, look_behind: Size = 2) -> ManualCluster {
   config = Config { nodes: size, blocks: disk_blocks, look_behind }
-  Cluster {
+  ManualCluster {
     nodes: List.filled_by(size, id => Node(id, config, random.new(id))),
     referee: Referee(config),
     applied: List.filled_by(size, _ => List<Position>()),
   }
 }
 
-fn Cluster.collect(edit self, id: NodeId) {
+fn ManualCluster.collect(edit self, id: NodeId) {
   for event in @nodes[id].take_events() {
     @referee.watch(@nodes, id, event)
     match event {
@@ -40,29 +40,29 @@ fn Cluster.collect(edit self, id: NodeId) {
   }
 }
 
-pub fn Cluster.tick(edit self, id: NodeId) {
+pub fn ManualCluster.tick(edit self, id: NodeId) {
   @nodes[id].tick()
   @collect(id)
 }
 
-pub fn Cluster.start_election(edit self, id: NodeId) {
+pub fn ManualCluster.start_election(edit self, id: NodeId) {
   @nodes[id].start_election()
   @collect(id)
 }
 
-pub fn Cluster.submit(edit self, id: NodeId, write: Write) {
+pub fn ManualCluster.submit(edit self, id: NodeId, write: Write) {
   @referee.note_submitted(write)
   @nodes[id].submit(write)
   @collect(id)
 }
 
-pub fn Cluster.deliver(edit self, message: Message) {
+pub fn ManualCluster.deliver(edit self, message: Message) {
   @nodes[message.to].receive(message)
   @collect(message.to)
 }
 
 // Delivers the messages that `arrives` accepts, and their answers, and loses the others.
-pub fn Cluster.exchange_where(edit self, arrives: fn(Message) -> Bool) {
+pub fn ManualCluster.exchange_where(edit self, arrives: fn(Message) -> Bool) {
   while not @in_flight.is_empty() {
     message = @in_flight.remove(0)
     if arrives(message) { @deliver(message) }
@@ -70,7 +70,7 @@ pub fn Cluster.exchange_where(edit self, arrives: fn(Message) -> Bool) {
 }
 
 // Lets these nodes talk, but holds back the messages that `is_late` accepts, and returns them.
-pub fn Cluster.delay_where(
+pub fn ManualCluster.delay_where(
   edit self,
   among: [NodeId],
   is_late: fn(Message) -> Bool,
@@ -86,23 +86,23 @@ pub fn Cluster.delay_where(
 }
 
 // Lets these nodes talk until they fall silent. The others are cut off.
-pub fn Cluster.exchange(edit self, among: [NodeId]) {
+pub fn ManualCluster.exchange(edit self, among: [NodeId]) {
   @exchange_where(message => among.has(message.from) and among.has(message.to))
 }
 
-pub fn Cluster.elect(edit self, id: NodeId, among: [NodeId]) {
+pub fn ManualCluster.elect(edit self, id: NodeId, among: [NodeId]) {
   @start_election(id)
   @exchange(among)
 }
 
 // Submits a write, and lets these nodes talk.
-pub fn Cluster.write(edit self, leader: NodeId, write: Write, among: [NodeId]) {
+pub fn ManualCluster.write(edit self, leader: NodeId, write: Write, among: [NodeId]) {
   @submit(leader, write)
   @exchange(among)
 }
 
 // It takes three heartbeats: one to join, one to ask for what's missing, and one to commit it.
-pub fn Cluster.catch_up(edit self, leader: NodeId, among: [NodeId]) {
+pub fn ManualCluster.catch_up(edit self, leader: NodeId, among: [NodeId]) {
   for _ in 0..3 {
     @tick(leader)
     @exchange(among)
@@ -110,7 +110,7 @@ pub fn Cluster.catch_up(edit self, leader: NodeId, among: [NodeId]) {
 }
 
 // Mends the network, and checks that all the nodes then catch up and have the right disk.
-pub fn Cluster.finish(edit self) {
+pub fn ManualCluster.finish(edit self) {
   everyone = @nodes.map(node => node.id)
   latest = @nodes.find_max_by(node => node.term) else panic("a cluster has nodes")
   @elect(latest, among: everyone)
@@ -119,6 +119,6 @@ pub fn Cluster.finish(edit self) {
   @referee.check_disks(@nodes.map(node => node.replica.bytes()))
 }
 
-pub fn Cluster.leaders(self) -> List<NodeId> {
+pub fn ManualCluster.leaders(self) -> List<NodeId> {
   @nodes.filter_map(node => if node.is_leader() { node.id } else { none })
 }
