@@ -69,14 +69,14 @@ fn run(
   })
 
   print("\n{report.totals(plan, outcome)}\n")
-  print(report.final_disk(outcome.disks[0], outcome.last_writes))
+  print(report.disk_rows(outcome.disk))
 }
 
 // Prints nothing unless the whole script is well formed.
 fn play(file: [u8], config: Config, print: fn([u8]) fails io.Error) {
   lines = script.parse(file, config)
   disk = player.play(config, lines, (step, remark) => print(report.script_row(step, remark)))
-  print("\n{report.final_disk(disk.bytes, disk.last_writes)}")
+  print("\n{report.disk_rows(disk)}")
 }
 
 fn report_error(exit_code: u8, message: Str) -> u8 {

@@ -4,6 +4,7 @@ import random
 import ./cluster { Action, Cluster, Stuck }
 import ./copies
 import ./entries { BlockRange, Position, Write, WriteId, block_bytes }
+import ./final_disk { FinalDisk }
 import ./guarantees
 import ./logs { Term }
 import ./messages { Broadcast, NodeId }
@@ -31,8 +32,6 @@ pub type Remark =
   | decided(WriteId, Fate)
   | held_back(NodeId, Position, Holdup)
   | released(NodeId, Position, WriteId, BlockRange)  // It was held back, and is applied in order.
-
-pub data FinalDisk { bytes: List<u8>, last_writes: List<WriteId?> }  // The writes are by block.
 
 type Player {
   config: Config,
@@ -107,12 +106,7 @@ fn Player.finish(self) -> FinalDisk {
   }
 
   if not (@undecided.is_empty() and @referee.all_caught_up()) { fail Stuck {} }
-  disks = @cluster.nodes.map(node => node.replica.bytes())
-  @referee.check_disks(disks)
-  FinalDisk {
-    bytes: disks[0],
-    last_writes: List.filled_by(@config.blocks, block => @referee.last_write_to(0, block)),
-  }
+  final_disk.check(@cluster.nodes, @referee)
 }
 
 // Commands

@@ -1,6 +1,7 @@
 // Puts a run into words.
 import codec
 import ./entries { BlockRange, Position, WriteId, block_bytes }
+import ./final_disk { FinalDisk }
 import ./messages { NodeId }
 import ./network { Millis }
 import ./notes { Note }
@@ -118,11 +119,10 @@ fn describe_overtakes(plan: Plan, outcome: Outcome) -> Text {
   "{outcome.overtakes} of the {applied} writes to a disk, each {mean} ms sooner on average"
 }
 
-// Every disk is the same, or the run would have failed, so one stands for all.
-pub fn final_disk(disk: [u8], last_writes: [WriteId?]) -> Text {
+pub fn disk_rows(disk: FinalDisk) -> Text {
   var text = "Every disk matches the committed writes applied in order, byte for byte:\n"
-  for number, block in disk.chunks(block_bytes).list() {
-    source = if last_writes[number] is some(id) { "write {id}" } else { "never written" }
+  for number, block in disk.bytes.chunks(block_bytes).list() {
+    source = if disk.last_writes[number] is some(id) { "write {id}" } else { "never written" }
     text.add("{"{number}".pad_start(6)}  {codec.hex(block)}  {source}\n")
   }
 

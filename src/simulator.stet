@@ -4,6 +4,7 @@ import random
 import ./clients { Clients }
 import ./cluster { Action, Cluster, Stuck }
 import ./entries { Position, Write, WriteId }
+import ./final_disk { FinalDisk }
 import ./history { History }
 import ./messages { Message, NodeId }
 import ./network { Faults, Millis, Network, Traffic, max_delay_ms }
@@ -36,8 +37,7 @@ pub data Outcome {
   mended_at: Millis?,  // If the network's faults stopped, the rest of the run was without them.
   overtakes: Size,
   time_saved: Millis,  // How much longer all of those would have waited, in log order.
-  disks: List<List<u8>>,
-  last_writes: List<WriteId?>,  // by block
+  disk: FinalDisk,
 }
 
 type Arrival =
@@ -113,15 +113,12 @@ fn Simulation.is_over(self) -> Bool {
 }
 
 fn Simulation.finish(self) -> Outcome {
-  // Each node's disk is reported, and is the right one.
+  // The disk that's reported is the right one, and every node has it.
   claim if succeeds {
-    result.disks.size == @cluster.nodes.size and every id, node in @cluster.nodes {
-      node.replica.bytes() == result.disks[id] and result.disks[id] == @referee.expected_disk()
-    }
+    result.disk.bytes == @referee.expected_disk()
+      and every node in @cluster.nodes { node.replica.bytes() == result.disk.bytes }
   }
 
-  disks = @cluster.nodes.map(node => node.replica.bytes())
-  @referee.check_disks(disks)
   Outcome {
     duration: @network.now,
     elections: @elections,
@@ -129,11 +126,7 @@ fn Simulation.finish(self) -> Outcome {
     mended_at: @network.mended_at,
     overtakes: @tally.count,
     time_saved: @tally.time_saved,
-    disks,
-    last_writes: List.filled_by(
-      @cluster.nodes[0].replica.disk.size,
-      block => @referee.last_write_to(0, block),
-    ),
+    disk: final_disk.check(@cluster.nodes, @referee),
   }
 }
 

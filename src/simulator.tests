@@ -23,6 +23,21 @@ fn outcome_of(plan: Plan) -> Outcome {
   run(plan, (_, _) => {})
 }
 
+// Runs a plan until it's over, and calls `look` with the simulation after each step.
+fn run_steps(plan: Plan, look: fn(Simulation)) -> Simulation {
+  var simulation = Simulation(plan)
+  simulation.start()
+  while not simulation.is_over() {
+    simulation.step()
+    look(simulation)
+    simulation.notes.clear()
+  }
+
+  simulation
+}
+
+fn Simulation.disks(self) -> List<List<u8>> { @cluster.nodes.map(node => node.replica.bytes()) }
+
 type Few = Int where 1 <= it <= 7
 type Crashes = Int where 0 <= it <= 12
 type Writes = Int where 0 <= it <= 40
@@ -39,22 +54,10 @@ test "every run ends with all its disks right" (
   faults: Faults,
 ) {
   config = Config { nodes: size, blocks, look_behind }
-  outcome = outcome_of(Plan { seed, config, writes, clients: at_once, crashes, faults })
-  expect outcome.disks.size == size
-  expect outcome.disks[0].any(byte => byte != 0) == (writes > 0)
-}
-
-// Runs a plan until it's over, and calls `look` with the simulation after each step.
-fn run_steps(plan: Plan, look: fn(Simulation)) -> Simulation {
-  var simulation = Simulation(plan)
-  simulation.start()
-  while not simulation.is_over() {
-    simulation.step()
-    look(simulation)
-    simulation.notes.clear()
-  }
-
-  simulation
+  plan = Plan { seed, config, writes, clients: at_once, crashes, faults }
+  disk = outcome_of(plan).disk.bytes
+  expect run_steps(plan, _ => {}).disks() == List.filled(size, disk)
+  expect disk.any(byte => byte != 0) == (writes > 0)
 }
 
 // Works out the disk without the referee, from the clients' writes and the order of one node's log.
@@ -94,9 +97,8 @@ test "every disk ends as all the clients' writes, each applied once and in log o
     }
   }
 
-  outcome = outcome_of(plan)
-  expect outcome.disks == List.filled(size, disk)
-  expect outcome.last_writes == last_writes
+  expect ended.disks() == List.filled(size, disk)
+  expect outcome_of(plan).disk == FinalDisk { bytes: disk, last_writes }
 }
 
 fn Simulation.take_steps(edit self, count: Size) {
@@ -132,12 +134,12 @@ test "a cluster that makes no progress on a sound network is stuck" {
 
 test "a seed repeats its run, and another seed doesn't" {
   expect outcome_of(usual) == outcome_of(usual)
-  expect outcome_of(usual).disks != outcome_of(Plan { ..usual, seed: 2 }).disks
+  expect outcome_of(usual).disk.bytes != outcome_of(Plan { ..usual, seed: 2 }).disk.bytes
 }
 
 test "with one client, faults and crashes make no difference to the disks" (seed: u64) {
   plan = Plan { ..usual, seed, clients: 1, writes: 20 }
-  expect outcome_of(plan).disks == outcome_of(Plan { ..plan, crashes: 0, faults: Faults {} }).disks
+  expect outcome_of(plan).disk == outcome_of(Plan { ..plan, crashes: 0, faults: Faults {} }).disk
 }
 
 test "summaries make no difference to the messages or the disks" (
@@ -147,8 +149,8 @@ test "summaries make no difference to the messages or the disks" (
   plan = Plan { ..usual, seed, writes: 20 }
   first = outcome_of(plan)
   second = outcome_of(Plan { ..plan, config: Config { ..plan.config, look_behind } })
-  expect (first.duration, first.traffic, first.disks)
-    == (second.duration, second.traffic, second.disks)
+  expect (first.duration, first.traffic, first.disk)
+    == (second.duration, second.traffic, second.disk)
 }
 
 fn timeline_without_overtakes(plan: Plan) -> List<(Millis, Note)> {
