@@ -29,9 +29,7 @@ fn ManualCluster.collect(edit self, id: NodeId) {
     @referee.watch(@nodes, id, event)
     match event {
       :sent(message) => @in_flight.push(message)
-      :broadcast(broadcast) => for to in 0..@nodes.size {
-        if to != id { @in_flight.push(broadcast.copy_for(to)) }
-      }
+      :broadcast(broadcast) => @in_flight.append(broadcast.fan_out(@nodes.size))
       :elected(election) => @elections.push(election)
       :committed(_, _) => {}
       :applied(position) => @applied[id].push(position)

@@ -13,6 +13,13 @@ pub fn Broadcast.copy_for(self, to: NodeId) -> Message {
   Message { from: @from, to, term: @term, body: @body }
 }
 
+// Returns the messages that it stands for in a cluster of this many nodes, in the nodes' order.
+pub fn Broadcast.fan_out(self, nodes: Size) -> List<Message> {
+  claim every message in result { message == @copy_for(message.to) }
+
+  List.filled_by(nodes - 1, index => @copy_for(if index < @from { index } else { index + 1 }))
+}
+
 pub type Body =
   | ask_vote(first_gap: Position)  // A candidate asks for a vote, and the log from here on.
   | vote(Tail)
@@ -30,4 +37,10 @@ pub data Positions { size: Size, except: Set<Position> }
 
 pub fn Positions.has(self, position: Position) -> Bool {
   position < @size and not @except.has(position)
+}
+
+test "a broadcast goes to every node but its sender, in order" {
+  (from, others) = each((0, [1, 2]), (1, [0, 2]), (2, [0, 1]))
+  broadcast = Broadcast { from, term: 7, body: :commit(5) }
+  expect broadcast.fan_out(3) == others.map(to => Message { from, to, term: 7, body: :commit(5) })
 }

@@ -277,9 +277,7 @@ fn Player.send_to_others(edit self, broadcast: Broadcast) {
   proved require every to: NodeId { @cluster.history.backs(broadcast.copy_for(to)) }
 
   if @has_held_election and broadcast.body is :commit(_) { return }
-  for to in 0..@cluster.nodes.size {
-    if to != broadcast.from { @relay.send(broadcast.copy_for(to)) }
-  }
+  for message in take broadcast.fan_out(@cluster.nodes.size) { @relay.send(message) }
 }
 
 // What a step changed
