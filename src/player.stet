@@ -3,56 +3,33 @@
 import random
 import ./cluster { Action, Cluster, Stuck }
 import ./copies
-import ./entries { BlockRange, Position, Write, WriteId, block_bytes }
+import ./entries { BlockRange, Write, WriteId, block_bytes }
 import ./final_disk { FinalDisk }
 import ./guarantees
+import ./journal { Journal, Refusal, Remark }
 import ./logs { Term }
 import ./messages { Broadcast, NodeId }
 import ./nodes { Config }
-import ./notes { Note }
-import ./overtakes
-import ./reads { Answer }
+import ./reads
 import ./referee { Referee }
 import ./relay { Relay }
-import ./replica { Holdup }
 import ./script { Command, Line }
 
 pub type Step = line(number: Size) | end
-
-pub type Refusal = down(NodeId) | no_leader | no_majority | source_in_doubt(Position)
-
-pub type Fate = acknowledged | dropped
-
-// Something that a step did.
-pub type Remark =
-  | noted(Note)
-  | refused(Refusal)
-  | entered(WriteId, Position)
-  | answered(NodeId, BlockRange, Answer)
-  | decided(WriteId, Fate)
-  | held_back(NodeId, Position, Holdup)
-  | released(NodeId, Position, WriteId, BlockRange)  // It was held back, and is applied in order.
 
 type Player {
   config: Config,
   cluster: Cluster,
   relay: Relay = Relay(),
   referee: Referee,
+  journal: Journal = Journal(),
   next_write: WriteId = 0,
-  undecided: Set<WriteId> = Set(),
-  acknowledged: Set<WriteId> = Set(),
-  held_back: Set<(NodeId, Position)> = Set(),
-
-  // What the current step has done so far.
-  has_held_election: Bool = false,
-  remarks: List<Remark> = [],
-  fates: List<(WriteId, Fate)> = [],
-  advanced: Set<(NodeId, Position)> = Set(),  // The entries that nodes have committed or applied.
+  has_held_election: Bool = false,  // in the current step
 }
   // The history only grows, and each message on its way was really sent.
   claim every method { @cluster.history.extends(old @cluster.history) }
   claim @relay.is_backed_by(@cluster.history)
-  claim every write_id in @acknowledged { @cluster.history.has_chosen_write(write_id) }
+  claim every write_id in @journal.acknowledged { @cluster.history.has_chosen_write(write_id) }
 
 // Passes each remark to `tell` as its step ends. Fails if a rule is broken, or the cluster is
 // stuck.
@@ -86,7 +63,7 @@ fn Player.new(config: Config) -> Player {
 }
 
 fn Player.play_line(edit self, command: Command) -> List<Remark> {
-  @obey(command) catch Refusal(reason) { @remarks.push(:refused(reason)) }
+  @obey(command) catch Refusal(reason) { @journal.add(:refused(reason)) }
   @close_step()
 }
 
@@ -105,7 +82,7 @@ fn Player.finish(self) -> FinalDisk {
       and every node in @cluster.nodes { node.replica.bytes() == result.bytes }
   }
 
-  if not (@undecided.is_empty() and @referee.all_caught_up()) { fail Stuck {} }
+  if not (@journal.all_decided() and @referee.all_caught_up()) { fail Stuck {} }
   final_disk.check(@cluster.nodes, @referee)
 }
 
@@ -149,7 +126,7 @@ fn Player.take_write_id(edit self) -> WriteId { replace(edit @next_write, @next_
 
 fn Player.enter(edit self, leader: NodeId, write: Write, without: [NodeId]) {
   position = @cluster.nodes[leader].log.size()
-  @remarks.push(:entered(write.id, position))
+  @journal.note_entered(write.id, position)
 
   // A node that has yet to join this leader will get the entry with the rest of the log.
   for id in without {
@@ -158,21 +135,22 @@ fn Player.enter(edit self, leader: NodeId, write: Write, without: [NodeId]) {
     }
   }
 
-  @submit(leader, write)
+  @referee.note_submitted(write)
+  @act(leader, :submit(write))
 }
 
 fn Player.crash(edit self, id: NodeId) {
   if @relay.is_down(id) { return }
   was_leader = @cluster.nodes[id].is_leader()
   if was_leader { @relay.lose_waiting() }
-  @remarks.push(:noted(:crashed(id, was_leader)))
+  @journal.add(:noted(:crashed(id, was_leader)))
   @cluster.crash(id)
   @relay.raise(:down(id))
 }
 
 fn Player.restart(edit self, id: NodeId) {
   if not @relay.is_down(id) { return }
-  @remarks.push(:noted(:restarted(id)))
+  @journal.add(:noted(:restarted(id)))
   @relay.lift(:down(id))
 }
 
@@ -189,7 +167,7 @@ fn Player.read(edit self, id: NodeId, range: BlockRange) {
   leader = @leader() else fail Refusal.no_leader
   if not @is_majority_up() { fail Refusal.no_majority }
   proof guarantees.latest_leader_has_commits(@cluster.history, @cluster.nodes, leader, id)
-  @remarks.push(
+  @journal.add(
     :answered(
       id,
       range,
@@ -214,12 +192,6 @@ fn Player.leader(self) -> NodeId? {
 }
 
 // Nodes
-
-fn Player.submit(edit self, leader: NodeId, write: Write) {
-  @referee.note_submitted(write)
-  @undecided.add(write.id)
-  @act(leader, :submit(write))
-}
 
 // A candidate asks the nodes in order, and their votes come back in order. So it merges the logs of
 // the lowest-numbered ones that are up.
@@ -257,15 +229,11 @@ fn Player.act(edit self, id: NodeId, action: Action) {
 
   for event in @cluster.act(id, action) {
     @referee.watch(@cluster.nodes, id, event)
+    @journal.note_event(@cluster.nodes[id], event)
     match event {
       :sent(message) => @relay.send(message)
       :broadcast(broadcast) => @send_to_others(broadcast)
-      :acknowledged(write_id) => @note_acknowledged(write_id)
-      :elected(election) => {
-        @remarks.push(:noted(:elected(id, election)))
-        @note_dropped(id)
-      }
-      :committed(position, _) | :applied(position) => _ = @advanced.add((id, position))
+      :elected(_) | :committed(_, _) | :applied(_) | :acknowledged(_) => {}
     }
   }
 }
@@ -280,51 +248,9 @@ fn Player.send_to_others(edit self, broadcast: Broadcast) {
   for message in take broadcast.fan_out(@cluster.nodes.size) { @relay.send(message) }
 }
 
-// What a step changed
-
-// A new leader acknowledges again any write that it didn't know to be committed.
-fn Player.note_acknowledged(edit self, write_id: WriteId) {
-  proved require @cluster.history.has_chosen_write(write_id)
-
-  @undecided.swap_remove(write_id)
-  if @acknowledged.add(write_id) { @fates.push((write_id, :acknowledged)) }
-}
-
-// A majority joins the new leader within this step, so no later merge can bring these writes back.
-fn Player.note_dropped(edit self, leader: NodeId) {
-  for write_id in @undecided.filter(id => @cluster.nodes[leader].log.position_of(id) is none) {
-    @undecided.swap_remove(write_id)
-    @fates.push((write_id, :dropped))
-  }
-}
-
-fn Player.note_advance(edit self, id: NodeId, position: Position) {
-  write = @referee.log[position]?.write else return
-  if @cluster.nodes[id].replica.holdup(position) is some(holdup) {
-    @held_back.add((id, position))
-    @remarks.push(:held_back(id, position, holdup))
-    return
-  }
-
-  was_held_back = @held_back.swap_remove((id, position))
-  if overtakes.find(@referee, id, position) is some(overtake) {
-    @remarks.push(:noted(:overtook(overtake)))
-  } else if was_held_back {
-    @remarks.push(:released(id, position, write.id, write.range()))
-  }
-}
-
-// Lets the cluster settle, and returns the step's own remarks, and then those on what it changed.
+// Lets the cluster settle, and returns all that there is to report of the step.
 fn Player.close_step(edit self) -> List<Remark> {
   @settle()
   @has_held_election = false
-  for (write_id, fate) in replace(edit @fates, []).sorted_by(decided => decided.0) {
-    @remarks.push(:decided(write_id, fate))
-  }
-
-  for (id, position) in replace(edit @advanced, Set()).keys().sorted() {
-    @note_advance(id, position)
-  }
-
-  replace(edit @remarks, [])
+  @journal.close_step(@cluster.nodes, @referee)
 }

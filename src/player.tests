@@ -1,4 +1,5 @@
-import ./entries { Block }
+import ./entries { Block, Position }
+import ./journal { Fate }
 import ./model { Model }
 import ./nodes { Count }
 import ./referee { Violation }

@@ -2,11 +2,12 @@
 import codec
 import ./entries { BlockRange, Position, WriteId, block_bytes }
 import ./final_disk { FinalDisk }
+import ./journal { Refusal, Remark }
 import ./messages { NodeId }
 import ./network { Millis }
 import ./notes { Note }
 import ./overtakes { Overtake }
-import ./player { Refusal, Remark, Step }
+import ./player { Step }
 import ./referee { Violation }
 import ./simulator { Outcome, Plan, patience_ms }
 
