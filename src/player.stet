@@ -8,8 +8,8 @@ import ./final_disk { FinalDisk }
 import ./guarantees
 import ./journal { Journal, Refusal, Remark }
 import ./logs { Term }
-import ./messages { Broadcast, NodeId }
-import ./nodes { Config }
+import ./messages { NodeId }
+import ./nodes { Config, Event, is_true }
 import ./reads
 import ./referee { Referee }
 import ./relay { Relay }
@@ -24,7 +24,6 @@ type Player {
   referee: Referee,
   journal: Journal = Journal(),
   next_write: WriteId = 0,
-  has_held_election: Bool = false,  // in the current step
 }
   // The history only grows, and each message on its way was really sent.
   claim every method { @cluster.history.extends(old @cluster.history) }
@@ -73,6 +72,12 @@ fn Player.play_end(edit self) -> List<Remark> {
   @relay.lift_all()
   if @leader() is none { @hold_election(0) }
   @close_step()
+}
+
+// Lets the cluster settle, and returns all that there is to report of the step.
+fn Player.close_step(edit self) -> List<Remark> {
+  @settle()
+  @journal.close_step(@cluster.nodes, @referee)
 }
 
 fn Player.finish(self) -> FinalDisk {
@@ -136,7 +141,7 @@ fn Player.enter(edit self, leader: NodeId, write: Write, without: [NodeId]) {
   }
 
   @referee.note_submitted(write)
-  @act(leader, :submit(write))
+  @send_all(@act(leader, :submit(write)))
 }
 
 fn Player.crash(edit self, id: NodeId) {
@@ -191,66 +196,74 @@ fn Player.leader(self) -> NodeId? {
   @cluster.nodes.find_where(node => node.is_leader() and node.term == term)
 }
 
-// Nodes
+// Elections and messages
 
 // A candidate asks the nodes in order, and their votes come back in order. So it merges the logs of
 // the lowest-numbered ones that are up.
 fn Player.hold_election(edit self, id: NodeId) {
   @relay.lose_waiting()
-  @has_held_election = true
-  @act(id, :stand_in(@latest_term() + 1))
+  @send_all(@act(id, :stand_in(@latest_term() + 1)))
+  @settle(is_election: true)
 }
 
-// A node that has just joined a leader only learns what's committed from the next heartbeat. The
-// others are spared it, since they'd only ask again for all that's withheld from them.
-fn Player.settle(edit self) {
+// Lets messages flow until nothing more can change.
+//
+// A node that has just joined a leader doesn't know what's committed, so it gets a heartbeat, which
+// tells it. The others are spared that, since they'd only ask again for all that's withheld.
+//
+// In an election, every node has to join, now or when it restarts, and so gets such a heartbeat.
+// That lets us leave out the leader's message for each commit, which would take minutes on a large
+// cluster, since a leader that was far behind commits much of the log again.
+fn Player.settle(edit self, is_election: Bool = false) {
   loop {
-    joined = @deliver_all()
+    var joined = Set<NodeId>()
+    while @relay.next() is some(message) {
+      if message.body is :adopt(_, _) { joined.add(message.to) }
+      var events = @act(message.to, :receive(message))
+      if is_election { events.retain(event => not is_commit_message(event)) }
+      @send_all(events)
+    }
+
     if joined.is_empty() { return }
-    @act(@leader() else panic("a node has just joined a leader"), :tick)
-    @relay.lose_in_flight(except_to: joined)
+    leader = @leader() else panic("a node has just joined a leader")
+    [:broadcast(heartbeat)] = @act(leader, :tick) else panic("a leader's tick sends a heartbeat")
+    for id in joined { @relay.send(heartbeat.copy_for(id)) }
   }
 }
 
-// Delivers messages until there are none that can get through. Returns the nodes that joined a
-// leader.
-fn Player.deliver_all(edit self) -> Set<NodeId> {
-  var joined = Set<NodeId>()
-  while @relay.next() is some(message) {
-    if message.body is :adopt(_, _) { joined.add(message.to) }
-    @act(message.to, :receive(message))
-  }
-
-  joined
+fn is_commit_message(event: Event) -> Bool {
+  event is :broadcast(broadcast) and broadcast.body is :commit(_)
 }
 
-fn Player.act(edit self, id: NodeId, action: Action) {
+// Has a node take a step, with the referee and the journal watching. Returns its events, whose
+// messages have yet to be sent.
+fn Player.act(edit self, id: NodeId, action: Action) -> List<Event> {
   proved require @cluster.allows(id, action)
+  claim if succeeds {
+    every event in result { is_true(@cluster.history, id, event) }
+  }
 
-  for event in @cluster.act(id, action) {
+  events = @cluster.act(id, action)
+  for event in events {
     @referee.watch(@cluster.nodes, id, event)
     @journal.note_event(@cluster.nodes[id], event)
-    match event {
+  }
+
+  events
+}
+
+fn Player.send_all(edit self, take events: List<Event>) {
+  proved require every event in events {
+    any id: NodeId { is_true(@cluster.history, id, event) }
+  }
+
+  for event in take events {
+    match take event {
       :sent(message) => @relay.send(message)
-      :broadcast(broadcast) => @send_to_others(broadcast)
+      :broadcast(broadcast) => for message in take broadcast.fan_out(@cluster.nodes.size) {
+        @relay.send(message)
+      }
       :elected(_) | :committed(_, _) | :applied(_) | :acknowledged(_) => {}
     }
   }
-}
-
-// A new leader that was far behind commits much of the log again. Nobody needs a message for each
-// of those entries, since every node has to join it first, and then gets a heartbeat that has them
-// all.
-fn Player.send_to_others(edit self, broadcast: Broadcast) {
-  proved require every to: NodeId { @cluster.history.backs(broadcast.copy_for(to)) }
-
-  if @has_held_election and broadcast.body is :commit(_) { return }
-  for message in take broadcast.fan_out(@cluster.nodes.size) { @relay.send(message) }
-}
-
-// Lets the cluster settle, and returns all that there is to report of the step.
-fn Player.close_step(edit self) -> List<Remark> {
-  @settle()
-  @has_held_election = false
-  @journal.close_step(@cluster.nodes, @referee)
 }

@@ -57,10 +57,6 @@ pub fn Relay.lose_waiting(edit self) {
   for _, edit held in @waiting { held.clear() }
 }
 
-pub fn Relay.lose_in_flight(edit self, except_to: Set<NodeId>) {
-  @in_flight.retain(message => except_to.has(message.to))
-}
-
 pub fn Relay.send(edit self, take message: Message) {
   claim every past: History {
     if (old self).is_backed_by(past) and past.backs(message) { @is_backed_by(past) }
