@@ -1,6 +1,6 @@
 // The rules that each node follows. A node uses no clock, network or file. Whoever drives it gives
 // it ticks, messages and writes, and then takes the events that they caused.
-part proofs/nodes
+part holders, proofs/nodes
 
 import random
 import ./entries { Entry, Position, Write, WriteId }
@@ -34,13 +34,7 @@ pub type SubmitError = not_leader | outside_disk
 // `left_empty` the entries that write nothing, both from the leader's first gap on.
 pub data Election { term: Term, voters: List<NodeId>, recovered: Size, left_empty: Size }
 
-type Holders = Map<Position, Set<NodeId>>  // Who has stored each uncommitted entry.
-
-// The entries that a leader began with. A follower adopts them in one piece, so a single set says
-// who has them, however many they are.
-data Merge { size: Size, holders: Set<NodeId> }
-
-type Role = follower | candidate(votes: Map<NodeId, Tail>) | leader(Holders, Merge)
+type Role = follower | candidate(votes: Map<NodeId, Tail>) | leader(Holders)
 
 pub type Node {
   pub readonly id: NodeId,
@@ -105,7 +99,7 @@ pub fn Node.new(id: NodeId, config: Config, take rng: random.Rng) -> Node {
   node
 }
 
-pub fn Node.is_leader(self) -> Bool { @role is :leader(_, _) }
+pub fn Node.is_leader(self) -> Bool { @role is :leader(_) }
 
 // Adds the other nodes' steps to this one's history. It does nothing at run time.
 pub fn Node.witness(edit self, later: ProofOnly<History>) {
@@ -169,10 +163,13 @@ pub fn Node.receive(edit self, message: Message) {
     :join(first_gap) => if @is_leader() { @send(sender, :adopt(first_gap, @log.tail(first_gap))) }
     :adopt(from, tail) => @adopt(sender, from, tail)
     :append(position, entry) => @store(sender, position, entry)
-    :stored(position) => @count_holder(position, sender)
+    :stored(position) => @count_toward_commit(sender, position)
     :commit(position) => if @has_leaders_log() { @commit_if_held(position) }
     :heartbeat(committed) => @answer_heartbeat(sender, committed)
-    :holding(held) => @repair(sender, held)
+    :holding(held) => if @is_leader() {
+      @count_all_toward_commit(sender, held)
+      @resend_missing(sender, held)
+    }
     :outdated => {}  // Its term is all that it has to tell.
   }
 }
@@ -203,11 +200,11 @@ pub fn Node.submit(edit self, write: Write) {
   position = @log.size()
   entry = Frozen.of(@log.next_entry(write, @config.look_behind))
   @log.store(position, entry)
-  if edit @role is :leader(holders, _) { holders[position] = Set() }
+  if edit @role is :leader(holders) { holders.append(position) }
   proof storing_is_lawful(old self, @log)
   @history = proof_only(@history.after_storing(@id, @log.entries))
   @broadcast(:append(position, entry))
-  @count_holder(position, @id)
+  @count_toward_commit(@id, position)
 }
 
 fn Node.send(edit self, to: NodeId, take body: Body) {
@@ -221,6 +218,9 @@ fn Node.broadcast(edit self, take body: Body) {
 
   @events.push(:broadcast(Broadcast { from: @id, term: @term, body }))
 }
+
+// Only a log with no holes will do.
+fn Node.whole_log(self) -> Positions { Positions { size: @log.size(), except: Set() } }
 
 // Commits an entry of the leader's log. If that's a hole here, a later heartbeat will do it.
 fn Node.commit_if_held(edit self, position: Position) {
@@ -300,28 +300,12 @@ fn Node.take_office(edit self, votes: Map<NodeId, Tail>) {
   proof winner_is_the_first(self, votes, tails)
   merged = logs.merge(tails, @term)
   @log.replace_tail(@replica.first_gap, merged)
-  @role = :leader(no_holders(@log, @replica), Merge { size: @log.size(), holders: Set.of([@id]) })
+  @role = :leader(Holders(@log, @replica))
   proof merge_is_lawful(old self, votes, tails, merged, @log)
   @history = proof_only(@history.after_electing(@id, logs.newest_term(tails), @log.entries))
   @events.push(:elected(describe_election(@id, votes, merged)))
-  for position in @uncommitted() { @count_holder(position, @id) }
+  @count_all_toward_commit(@id, @whole_log())
   @send_heartbeat()
-}
-
-// Starts a count for each entry of the log that isn't known to be committed.
-fn no_holders(log: Log, replica: Replica) -> Holders {
-  claim every at: Position {
-    result.has(at) == (at < log.entries.size and replica.entry(at) is none)
-  }
-
-  claim every _, nodes in result { nodes.is_empty() }
-
-  var holders: Holders = Map()
-  for position in replica.first_gap..log.size() {
-    if not replica.is_committed(position) { holders[position] = Set() }
-  }
-
-  holders
 }
 
 fn describe_election(leader: NodeId, votes: Map<NodeId, Tail>, merged: Tail) -> Election {
@@ -345,66 +329,49 @@ fn describe_election(leader: NodeId, votes: Map<NodeId, Tail>, merged: Tail) -> 
 
 // Leading
 
-fn Node.uncommitted(self) -> List<Position> {
-  if @role is :leader(holders, _) { holders.keys() } else { [] }
-}
-
 fn Node.send_heartbeat(edit self) {
   proved require @is_leader()
 
-  committed = Positions { size: @log.size(), except: Set.of(@uncommitted()) }
+  :leader(holders) = @role else panic("only a leader sends heartbeats")
+  committed = Positions { size: @log.size(), except: Set.of(holders.uncommitted.keys()) }
   @broadcast(:heartbeat(Frozen.of(committed)))
 }
 
 // An entry is committed once a majority has it, whether or not the earlier ones are.
-fn Node.count_holder(edit self, position: Position, holder: NodeId) {
+fn Node.count_toward_commit(edit self, holder: NodeId, position: Position) {
   proved require holder < @config.nodes and @history.held(holder, @term, position) is not none
   claim @history == old @history and @term == old @term and @is_leader() == (old self).is_leader()
 
-  if edit @role is :leader(holders, _) and edit holders.get(position) is some(nodes) {
-    nodes.add(holder)
-    if @config.is_majority(nodes.size) {
-      proof holders_choose(@history, @term, position, nodes)
-      @announce_commit(position)
-    }
-  }
+  :leader(holders) = edit @role else return
+  if holders.add_stored(holder, position, @config) { @announce_commit(position) }
 }
 
-fn Node.announce_commit(edit self, position: Position) {
-  proved require @is_leader() and @history.is_settled(@term, position)
-
-  if edit @role is :leader(holders, _) { holders.swap_remove(position) }
-  @commit_if_held(position)
-  @broadcast(:commit(position))
-  if @own_entry(position).write is some(write) { @events.push(:acknowledged(write.id)) }
-}
-
-// Counts what a follower holds, and sends again what it lacks.
-fn Node.repair(edit self, follower: NodeId, held: Positions) {
+// Does the same for all that a node holds, which includes the merge.
+fn Node.count_all_toward_commit(edit self, holder: NodeId, held: Positions) {
   proved require @history.backs(Message {
-    from: follower,
+    from: holder,
     to: @id,
     term: @term,
     body: :holding(held),
   })
 
-  :leader(_, merge) = edit @role else return
-  merge.holders.add(follower)
-  merged = merge.size
-  is_merge_chosen = @config.is_majority(merge.holders.size)
-  prove every at: Position {
-    if is_merge_chosen and at < merged { @history.is_settled(@term, at) }
-  } by {
-    holders_choose(@history, @term, at, merge.holders)
-  }
+  claim @history == old @history and @term == old @term and @is_leader() == (old self).is_leader()
 
-  for position in @uncommitted() {
-    if position >= merged {
-      if held.has(position) { @count_holder(position, follower) }
-    } else if is_merge_chosen {
-      @announce_commit(position)
-    }
-  }
+  :leader(holders) = edit @role else return
+  for position in holders.add_held(holder, held, @config) { @announce_commit(position) }
+}
+
+fn Node.announce_commit(edit self, position: Position) {
+  proved require @is_leader() and @history.is_settled(@term, position)
+
+  if edit @role is :leader(holders) { holders.uncommitted.swap_remove(position) }
+  @commit_if_held(position)
+  @broadcast(:commit(position))
+  if @own_entry(position).write is some(write) { @events.push(:acknowledged(write.id)) }
+}
+
+fn Node.resend_missing(edit self, follower: NodeId, held: Positions) {
+  proved require @is_leader()
 
   for position in held.except { @send(follower, :append(position, @own_entry(position))) }
 }
@@ -448,7 +415,7 @@ fn Node.adopt(edit self, leader: NodeId, from: Position, tail: Tail) {
   @log.replace_tail(from, tail)
   proof adopting_is_lawful(old self, tail, @log)
   @history = proof_only(@history.after_storing(@id, @log.entries))
-  @send(leader, :holding(Positions { size: @log.size(), except: Set() }))
+  @send(leader, :holding(@whole_log()))
 }
 
 // A follower takes an entry whatever holes there are before it.
@@ -486,21 +453,17 @@ spec fn is_earned(history: History, id: NodeId, role: Role, log: Log) -> Bool {
     :candidate(votes) => term > 0
       and not history.leads(id, term)
       and every voter, tail in votes { history.backs_vote(voter, id, term, tail) }
-    :leader(holders, merge) => history.leads(id, term)
+    :leader(holders) => history.leads(id, term)
       and log.term == term
-      and merge.size == history.merged(term) <= log.entries.size
-      and (every node in merge.holders { node < history.nodes and history.holds_merge(node, term) })
+      and history.merged(term) <= log.entries.size
       and (every at: Position {
         if at < log.entries.size {
           entry_in(log.entries, at) is not none
-            and (holders.has(at) or history.is_settled(term, at))
+            and (holders.uncommitted.has(at) or history.is_settled(term, at))
         }
       })
-      and every at, nodes in holders {
-        at < log.entries.size and every node in nodes {
-          node < history.nodes and history.held(node, term, at) is not none
-        }
-      }
+      and (every at, _ in holders.uncommitted { at < log.entries.size })
+      and holders.are_real(history, term)
   }
 }
 

@@ -145,6 +145,16 @@ test "a new leader recovers committed writes that no one log has all of" {
   expect cluster.referee.log.map(entry => entry?.write?.id) == [some(0), none, some(2)]
 }
 
+test "a merged entry is committed once a majority has adopted the merge, and not before" {
+  (size, needed) = each((2, 2), (3, 2), (4, 3), (5, 3))
+  joined = each(1..=size)
+  var cluster = led_by_node_0(size)
+  cluster.write(0, write_at(7, 0), among: [0])
+  cluster.start_election(0)
+  cluster.exchange_where(message => message.to < joined or message.body is not :adopt(_, _))
+  expect cluster.acknowledged.has(7) == (joined >= needed)
+}
+
 test "a deposed leader's write doesn't come back beneath one that overtook its position" {
   var cluster = led_by_node_0(3)
   cluster.write(0, write_at(0, 0), among: [0])

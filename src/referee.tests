@@ -2,7 +2,7 @@
 import ./manual_cluster { ManualCluster }
 import ./entries { empty_entry }
 import ./logs { Tail }
-import ./messages { Body, Message }
+import ./messages { Body, Message, Positions }
 import ./samples { disk_blocks, write_at }
 
 // Writes 0 and 2 share a block.
@@ -69,16 +69,16 @@ test "what's committed is what was submitted, once, and the same everywhere" {
   expect referee.observe(0, :acknowledged(3)) fails :acknowledged_early(3)
 }
 
-// Makes the leader believe that `follower` has stored its first entry.
-fn ManualCluster.forge_stored(edit self, leader: NodeId, follower: NodeId) {
-  @deliver(Message { from: follower, to: leader, term: @nodes[leader].term, body: :stored(0) })
+// Makes the leader believe what `follower` never said.
+fn ManualCluster.forge(edit self, leader: NodeId, follower: NodeId, body: Body) {
+  @deliver(Message { from: follower, to: leader, term: @nodes[leader].term, body })
 }
 
 test "an entry that just half of the nodes hold isn't committed" {
   var cluster = ManualCluster(4)
   cluster.elect(0, among: [0, 1, 2, 3])
   cluster.write(0, write_at(0, 0), among: [0, 1])
-  expect cluster.forge_stored(0, follower: 2) fails :minority_holds(0)
+  expect cluster.forge(0, follower: 2, body: :stored(0)) fails :minority_holds(0)
 }
 
 test "a node that has the entry in a log of an earlier term doesn't count as holding it" {
@@ -89,7 +89,8 @@ test "a node that has the entry in a log of an earlier term doesn't count as hol
   cluster.start_election(0)
   _ = cluster.delay_where([0, 2], message => message.body is :heartbeat(_))
   expect cluster.nodes[1].log.entries == cluster.nodes[0].log.entries
-  expect cluster.forge_stored(0, follower: 1) fails :minority_holds(0)
+  held = Positions { size: 1, except: Set() }
+  expect cluster.forge(0, follower: 1, body: :holding(held)) fails :minority_holds(0)
 }
 
 test "a write is applied once, after its commit, and only overtakes where that's safe" {

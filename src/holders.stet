@@ -1,0 +1,73 @@
+// How a leader counts the nodes that hold each of its uncommitted entries.
+part of nodes
+
+// Each entry has just one count. A follower adopts all of the leader's merge in one piece, so those
+// entries share a count, however many they are. Each later entry has its own.
+type Holding = merged | appended(nodes: Set<NodeId>)
+
+type Holders {
+  of_merge: Set<NodeId> = Set(),
+
+  // Commits go out in this map's order, so a change to that would change what a seed prints.
+  uncommitted: Map<Position, Holding>,
+}
+
+// Starts the count for a log that has just been merged.
+fn Holders.new(log: Log, replica: Replica) -> Holders {
+  claim result.of_merge.is_empty() and every _, holding in result.uncommitted { holding is :merged }
+  claim every at: Position {
+    result.uncommitted.has(at) == (at < log.entries.size and replica.entry(at) is none)
+  }
+
+  var uncommitted = Map<Position, Holding>()
+  for position in replica.first_gap..log.size() {
+    if not replica.is_committed(position) { uncommitted[position] = :merged }
+  }
+
+  Holders { uncommitted }
+}
+
+fn Holders.append(edit self, position: Position) { @uncommitted[position] = :appended(Set()) }
+
+// Counts a node that has stored one entry, which is never how it gets a merged one. Returns whether
+// that makes a majority.
+fn Holders.add_stored(edit self, node: NodeId, position: Position, config: Config) -> Bool {
+  some(:appended(nodes)) = edit @uncommitted.get(position) else return false
+  nodes.add(node)
+  config.is_majority(nodes.size)
+}
+
+// Counts a node that has the merge, and the later entries in `held`. Returns the uncommitted
+// entries that a majority now has.
+fn Holders.add_held(edit self, node: NodeId, held: Positions, config: Config) -> List<Position> {
+  @of_merge.add(node)
+  var chosen = List<Position>()
+  for position, edit holding in @uncommitted {
+    count = match edit holding {
+      :merged => @of_merge.size
+      :appended(nodes) => {
+        if held.has(position) { nodes.add(node) }
+        nodes.size
+      }
+    }
+
+    if config.is_majority(count) { chosen.push(position) }
+  }
+
+  chosen
+}
+
+// What the claims mean
+
+// Each node that's counted for an entry has held it in this term.
+spec fn Holders.are_real(self, history: History, term: Term) -> Bool {
+  (every node in @of_merge { node < history.nodes and history.holds_merge(node, term) })
+    and every at, holding in @uncommitted {
+      match holding {
+        :merged => at < history.merged(term)
+        :appended(nodes) => every node in nodes {
+          node < history.nodes and history.held(node, term, at) is not none
+        }
+      }
+    }
+}
