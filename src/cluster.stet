@@ -35,7 +35,7 @@ pub fn Cluster.new(config: Config, rng_for: fn(NodeId) -> random.Rng) -> Cluster
 // A node proves its steps against its own copy of the history, which lacks whatever the others have
 // done since its last. So it's given the cluster's history first, and the one that it ends with
 // becomes the cluster's. Neither does anything at run time.
-pub fn Cluster.act(edit self, id: NodeId, action: Action) -> List<Event> {
+pub inline fn Cluster.act(edit self, id: NodeId, action: Action) -> List<Event> {
   proved require @allows(id, action)
   claim every event in result { is_true(@history, id, event) }
 

@@ -29,7 +29,7 @@ fn ManualCluster.collect(edit self, id: NodeId) {
     @referee.watch(@nodes, id, event)
     match event {
       :sent(message) => @in_flight.push(message)
-      :broadcast(broadcast) => @in_flight.append(broadcast.fan_out(@nodes.size))
+      :broadcast(broadcast) => broadcast.fan_out(@nodes.size, message => @in_flight.push(message))
       :elected(election) => @elections.push(election)
       :committed(_, _) => {}
       :applied(position) => @applied[id].push(position)

@@ -13,11 +13,11 @@ pub fn Broadcast.copy_for(self, to: NodeId) -> Message {
   Message { from: @from, to, term: @term, body: @body }
 }
 
-// Returns the messages that it stands for in a cluster of this many nodes, in the nodes' order.
-pub fn Broadcast.fan_out(self, nodes: Size) -> List<Message> {
-  claim every message in result { message == @copy_for(message.to) }
-
-  List.filled_by(nodes - 1, index => @copy_for(if index < @from { index } else { index + 1 }))
+// Passes `send` each message that it stands for in a cluster of this many nodes, in their order.
+pub inline fn Broadcast.fan_out(self, nodes: Size, send: fn(take Message)) {
+  for to in 0..nodes {
+    if to != @from { send(@copy_for(to)) }
+  }
 }
 
 pub type Body =
@@ -42,5 +42,7 @@ pub fn Positions.has(self, position: Position) -> Bool {
 test "a broadcast goes to every node but its sender, in order" {
   (from, others) = each((0, [1, 2]), (1, [0, 2]), (2, [0, 1]))
   broadcast = Broadcast { from, term: 7, body: :commit(5) }
-  expect broadcast.fan_out(3) == others.map(to => Message { from, to, term: 7, body: :commit(5) })
+  var sent = List<Message>()
+  broadcast.fan_out(3, message => sent.push(message))
+  expect sent == others.map(to => Message { from, to, term: 7, body: :commit(5) })
 }

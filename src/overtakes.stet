@@ -16,7 +16,7 @@ pub data Overtake {
 
 // Takes an entry that the node has applied. Returns none if it's empty, or if the referee has seen
 // the node apply all that's before it.
-pub fn find(referee: Referee, node: NodeId, position: Position) -> Overtake? {
+pub inline fn find(referee: Referee, node: NodeId, position: Position) -> Overtake? {
   write = try referee.log[position]?.write
   passed = referee.unapplied_before(node, position)
   if passed.is_empty() { return none }

@@ -141,7 +141,7 @@ fn Player.enter(edit self, leader: NodeId, write: Write, without: [NodeId]) {
   }
 
   @referee.note_submitted(write)
-  @send_all(@act(leader, :submit(write)))
+  @act(leader, :submit(write))
 }
 
 fn Player.crash(edit self, id: NodeId) {
@@ -202,7 +202,7 @@ fn Player.leader(self) -> NodeId? {
 // the lowest-numbered ones that are up.
 fn Player.hold_election(edit self, id: NodeId) {
   @relay.lose_waiting()
-  @send_all(@act(id, :stand_in(@latest_term() + 1)))
+  @act(id, :stand_in(@latest_term() + 1))
   @settle(is_election: true)
 }
 
@@ -219,14 +219,15 @@ fn Player.settle(edit self, is_election: Bool = false) {
     var joined = Set<NodeId>()
     while @relay.next() is some(message) {
       if message.body is :adopt(_, _) { joined.add(message.to) }
-      var events = @act(message.to, :receive(message))
-      if is_election { events.retain(event => not is_commit_message(event)) }
-      @send_all(events)
+      for event in @cluster.act(message.to, :receive(message)) {
+        if not (is_election and is_commit_message(event)) { @handle(message.to, event) }
+      }
     }
 
     if joined.is_empty() { return }
     leader = @leader() else panic("a node has just joined a leader")
-    [:broadcast(heartbeat)] = @act(leader, :tick) else panic("a leader's tick sends a heartbeat")
+    [:broadcast(heartbeat)] =
+      @cluster.act(leader, :tick) else panic("a leader's tick sends a heartbeat")
     for id in joined { @relay.send(heartbeat.copy_for(id)) }
   }
 }
@@ -235,35 +236,21 @@ fn is_commit_message(event: Event) -> Bool {
   event is :broadcast(broadcast) and broadcast.body is :commit(_)
 }
 
-// Has a node take a step, with the referee and the journal watching. Returns its events, whose
-// messages have yet to be sent.
-fn Player.act(edit self, id: NodeId, action: Action) -> List<Event> {
+fn Player.act(edit self, id: NodeId, action: Action) {
   proved require @cluster.allows(id, action)
-  claim if succeeds {
-    every event in result { is_true(@cluster.history, id, event) }
-  }
 
-  events = @cluster.act(id, action)
-  for event in events {
-    @referee.watch(@cluster.nodes, id, event)
-    @journal.note_event(@cluster.nodes[id], event)
-  }
-
-  events
+  for event in @cluster.act(id, action) { @handle(id, event) }
 }
 
-fn Player.send_all(edit self, take events: List<Event>) {
-  proved require every event in events {
-    any id: NodeId { is_true(@cluster.history, id, event) }
-  }
+// Shows an event to the referee and the journal, and sends any message that it has.
+inline fn Player.handle(edit self, id: NodeId, event: Event) {
+  proved require is_true(@cluster.history, id, event)
 
-  for event in take events {
-    match take event {
-      :sent(message) => @relay.send(message)
-      :broadcast(broadcast) => for message in take broadcast.fan_out(@cluster.nodes.size) {
-        @relay.send(message)
-      }
-      :elected(_) | :committed(_, _) | :applied(_) | :acknowledged(_) => {}
-    }
+  @referee.watch(@cluster.nodes, id, event)
+  @journal.note_event(@cluster.nodes[id], event)
+  match event {
+    :sent(message) => @relay.send(message)
+    :broadcast(broadcast) => broadcast.fan_out(@cluster.nodes.size, message => @relay.send(message))
+    :elected(_) | :committed(_, _) | :applied(_) | :acknowledged(_) => {}
   }
 }

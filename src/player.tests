@@ -374,7 +374,7 @@ test "once a line has settled, more heartbeats would change nothing" (seed: u64,
     leader = player.leader() else continue
     var later = copy player
     for _ in 0..3 {
-      later.send_all(later.act(leader, :tick))
+      later.act(leader, :tick)
       expect later.close_step() == []
     }
 
