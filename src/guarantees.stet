@@ -1,5 +1,5 @@
-// What's proved of a whole cluster. The simulator proves that its nodes meet `is_cluster` after
-// every step, so these hold throughout any run.
+// What's proved of a whole cluster. A `Cluster` meets `is_cluster` after every step, so these hold
+// throughout any run from a seed, and any script.
 part proofs/guarantees
 
 import ./entries { Entry, Position, WriteId }
@@ -78,8 +78,9 @@ pub proof fn commits_are_never_lost(past: History, nodes: [Node], id: NodeId, at
   }
 }
 
-// A client only hears of a write that's chosen (`Simulation.hear_answer`), and it stays chosen.
-// Such a write is in the logs of a majority, and no node commits anything else in its place.
+// Only a write that's chosen is acknowledged, to a client (`Simulation.hear_answer`) or in a script
+// (the claims on `Player`), and it stays chosen. Such a write is in the logs of a majority, and no
+// node commits anything else in its place.
 pub proof fn acknowledged_writes_are_never_lost(past: History, nodes: [Node], write_id: WriteId) {
   require is_cluster(past, nodes) and past.has_chosen_write(write_id)
   claim any at: Position { is_safe_at(nodes, at, write_id) }

@@ -1,5 +1,6 @@
-// A slow model of scripts, written from the ticket's words. It has no messages and shares no code
-// with the nodes: after each line, it works out afresh what every node has, and has applied.
+// A slow model of scripts, which follows the rules in README.md and NOTES.md. It has no messages
+// and shares no code with the nodes: after each line, it works out afresh what every node has, and
+// has applied.
 
 // `first` and `last` are blocks. An entry with no write is a place that a merge left empty.
 data Written { id: Int, first: Int, last: Int, bytes: List<u8> }

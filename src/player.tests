@@ -17,6 +17,8 @@ fn rows_for(step: Str, commands: [Str], nodes: Count = 3, look_behind: Size = 4)
   rows
 }
 
+// Writes, crashes and elections
+
 test "a write is acknowledged once a majority has it, counting a node that has since crashed" {
   commands = ["write 0 aa without 2 3 4", "crash 1", "deliver 0 2"]
   expect rows_for("line 1", commands, nodes: 5) == ["write 0 is entry 0"]
@@ -81,6 +83,8 @@ test "a refused election changes nothing" {
     == ["node 1 restarts", "node 2 restarts", "write 0 is acknowledged"]
 }
 
+// Holding back
+
 test "a write is held back once, by the earliest entry that it waits for" {
   commands = ["write 0 11 without 2", "write 0-1 22", "write 1 33", "write 5 44", "deliver 0 2"]
   expect rows_for("line 2", commands, look_behind: 2)[2..]
@@ -120,6 +124,8 @@ test "a write that waited for a dropped one is applied after the merge" {
     == ["node 0 restarts", "node 0 applies entry 1 (write 1, block 0)"]
 }
 
+// Reads
+
 test "a read is stopped by an entry that the node has never heard of, or that isn't committed" {
   without = each("2", "1 2")
   commands = ["write 1 11", "write 1-2 22 without {without}", "read 2 0-1", "read 2 3-5"]
@@ -145,6 +151,8 @@ test "a refused read gives the first reason that fits" {
   expect rows_for("line 4", commands) == ["refused: no leader"]
   expect rows_for("line 3", ["crash 1", "crash 2", "read 0 0"]) == ["refused: no majority"]
 }
+
+// The last check
 
 test "a script fails if any node's disk is wrong at the end" {
   config = Config { nodes: 3, blocks: 1, look_behind: 4 }

@@ -85,8 +85,12 @@ fn Replica.agrees_with_summaries(self, position: Position, entry: Entry) -> Bool
 pub fn Replica.commit(edit self, position: Position, entry: Frozen<Entry>) -> List<Position> {
   require not @is_committed(position)
   require entry.range().end <= @disk.size
+
+  // The first makes each caller prove this, and never runs. The second tests it on every call, so
+  // that a test, or a build whose proofs haven't been run, panics before it corrupts a disk.
   proved require @agrees_with_summaries(position, entry)
   require @agrees_with_summaries(position, entry)
+
   claim every at: Position {
     entry_at(@slots, at) == if at == position { some(entry) } else { entry_at(old @slots, at) }
   }

@@ -1,4 +1,4 @@
-// Puts a run into words.
+// Puts into words what happens in a run from a seed or in a script, and how each one ends.
 import codec
 import ./entries { BlockRange, Position, WriteId, block_bytes }
 import ./final_disk { FinalDisk }
