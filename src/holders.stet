@@ -32,6 +32,8 @@ fn Holders.append(edit self, position: Position) { @uncommitted[position] = :app
 // Counts a node that has stored one entry, which is never how it gets a merged one. Returns whether
 // that makes a majority.
 fn Holders.add_stored(edit self, node: NodeId, position: Position, config: Config) -> Bool {
+  claim if result { @is_majority_at(position, config.nodes) }
+
   some(:appended(nodes)) = edit @uncommitted.get(position) else return false
   nodes.add(node)
   config.is_majority(nodes.size)
@@ -40,6 +42,14 @@ fn Holders.add_stored(edit self, node: NodeId, position: Position, config: Confi
 // Counts a node that has the merge, and the later entries in `held`. Returns the uncommitted
 // entries that a majority now has.
 fn Holders.add_held(edit self, node: NodeId, held: Positions, config: Config) -> List<Position> {
+  claim every at in result { @is_majority_at(at, config.nodes) }
+  claim every at: Position { @uncommitted.has(at) == (old @uncommitted).has(at) }
+  claim every past: History {
+    every term: Term {
+      if (old self).are_real(past, term) and holds(past, term, node, held) { @are_real(past, term) }
+    }
+  }
+
   @of_merge.add(node)
   var chosen = List<Position>()
   for position, edit holding in @uncommitted {
@@ -70,4 +80,20 @@ spec fn Holders.are_real(self, history: History, term: Term) -> Bool {
         }
       }
     }
+}
+
+// The node has the term's merge, and the entries in `held`.
+spec fn holds(history: History, term: Term, node: NodeId, held: Positions) -> Bool {
+  node < history.nodes and history.holds_merge(node, term) and every at: Position {
+    if held.has(at) { history.held(node, term, at) is not none }
+  }
+}
+
+// More than half of this many nodes are counted for the entry.
+spec fn Holders.is_majority_at(self, at: Position, cluster_size: Size) -> Bool {
+  match @uncommitted.get(at) {
+    none => false
+    some(:merged) => 2 * @of_merge.size > cluster_size
+    some(:appended(nodes)) => 2 * nodes.size > cluster_size
+  }
 }

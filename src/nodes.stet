@@ -343,26 +343,29 @@ fn Node.count_toward_commit(edit self, holder: NodeId, position: Position) {
   claim @history == old @history and @term == old @term and @is_leader() == (old self).is_leader()
 
   :leader(holders) = edit @role else return
-  if holders.add_stored(holder, position, @config) { @announce_commit(position) }
+  if holders.add_stored(holder, position, @config) {
+    proof majority_chooses(@history, @term, position, holders)
+    @announce_commit(position)
+  }
 }
 
 // Does the same for all that a node holds, which includes the merge.
 fn Node.count_all_toward_commit(edit self, holder: NodeId, held: Positions) {
-  proved require @history.backs(Message {
-    from: holder,
-    to: @id,
-    term: @term,
-    body: :holding(held),
-  })
-
+  proved require holds(@history, @term, holder, held)
   claim @history == old @history and @term == old @term and @is_leader() == (old self).is_leader()
 
   :leader(holders) = edit @role else return
-  for position in holders.add_held(holder, held, @config) { @announce_commit(position) }
+  chosen = holders.add_held(holder, held, @config)
+  prove every at in chosen { @history.is_settled(@term, at) } by {
+    majority_chooses(@history, @term, at, holders)
+  }
+
+  for position in chosen { @announce_commit(position) }
 }
 
 fn Node.announce_commit(edit self, position: Position) {
   proved require @is_leader() and @history.is_settled(@term, position)
+  claim @history == old @history and @term == old @term and @is_leader()
 
   if edit @role is :leader(holders) { holders.uncommitted.swap_remove(position) }
   @commit_if_held(position)

@@ -205,8 +205,11 @@ fn Simulation.act(edit self, id: NodeId, action: Action) {
     @referee.watch(@cluster.nodes, id, event)
     match event {
       :sent(message) => @network.send(:message(message))
-      :broadcast(broadcast) =>
-        broadcast.fan_out(@cluster.nodes.size, message => @network.send(:message(message)))
+      :broadcast(broadcast) => broadcast.fan_out(@cluster.nodes.size, message => {
+        invariant every arrival in @network.pending() { is_genuine(@cluster.history, arrival) }
+
+        @network.send(:message(message))
+      })
       :acknowledged(write_id) => @network.send(:answer(id, write_id))
       :elected(election) => {
         @elections += 1

@@ -35,6 +35,19 @@ proof fn holders_choose(past: History, term: Term, at: Position, holders: Set<No
   }
 }
 
+proof fn majority_chooses(past: History, term: Term, at: Position, holders: Holders) {
+  require past.is_sound()
+    and holders.are_real(past, term)
+    and holders.is_majority_at(at, past.nodes)
+  claim past.is_settled(term, at)
+
+  if holders.uncommitted.get(at) is some(:appended(nodes)) {
+    holders_choose(past, term, at, nodes)
+  } else {
+    holders_choose(past, term, at, holders.of_merge)
+  }
+}
+
 // `log` is the node's with more entries, which are the leader's unless the node leads.
 proof fn storing_is_lawful(node: Node, log: Log) {
   spec past = node.history
