@@ -30,7 +30,8 @@ pub fn Cluster.new(config: Config, rng_for: fn(NodeId) -> random.Rng) -> Cluster
   }
 }
 
-// Has one node take a step, and returns what happened.
+// Has one node take a step, and returns what happened. It's inline because a call for each message
+// would slow a run by a few percent.
 //
 // A node proves its steps against its own copy of the history, which lacks whatever the others have
 // done since its last. So it's given the cluster's history first, and the one that it ends with

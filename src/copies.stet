@@ -29,8 +29,8 @@ pub fn draft(source: BlockRange, own: Replica, log: Log) -> Draft {
     }
 
     // Every other block of the source is in a piece, which names its last write.
-    invariant every piece in pieces { is_piece_of(piece, source, log.entries) }
     invariant every block in source.start..source.end { unseen.has(block) or covers(pieces, block) }
+    invariant every piece in pieces { is_piece_of(piece, source, log.entries) }
     invariant every at: Position {
       uncommitted.has(at)
         == (at >= position and not own.is_committed(at) and supplies(log.entries, at, source))

@@ -56,8 +56,8 @@ pub proof fn commits_agree(
 
     // The newer of the two logs had a leader, whose log has both entries.
     prove past.reign(last) is not none by {
-      has_had_a_leader(past, nodes[id], at)
-      has_had_a_leader(past, nodes[other_id], other_at)  // Either log may be the newer.
+      has_had_a_leader(past, nodes[id], at)              // This log may be the newer,
+      has_had_a_leader(past, nodes[other_id], other_at)  // or this one.
     }
 
     leader_has(past, last, at, entry)

@@ -172,13 +172,8 @@ fn Player.read(edit self, id: NodeId, range: BlockRange) {
   leader = @leader() else fail Refusal.no_leader
   if not @is_majority_up() { fail Refusal.no_majority }
   proof guarantees.latest_leader_has_commits(@cluster.history, @cluster.nodes, leader, id)
-  @journal.add(
-    :answered(
-      id,
-      range,
-      reads.answer(@cluster.nodes[id].replica, @cluster.nodes[leader].log, range),
-    )
-  )
+  answer = reads.answer(@cluster.nodes[id].replica, @cluster.nodes[leader].log, range)
+  @journal.add(:answered(id, range, answer))
 }
 
 fn Player.is_majority_up(self) -> Bool {
@@ -211,9 +206,9 @@ fn Player.hold_election(edit self, id: NodeId) {
 // A node that has just joined a leader doesn't know what's committed, so it gets a heartbeat, which
 // tells it. The others are spared that, since they'd only ask again for all that's withheld.
 //
-// In an election, every node has to join, now or when it restarts, and so gets such a heartbeat.
-// That lets us leave out the leader's message for each commit, which would take minutes on a large
-// cluster, since a leader that was far behind commits much of the log again.
+// After an election, every follower has to join, now or when it restarts, and so gets that
+// heartbeat. So the new leader's message for each commit is left out. Those could take minutes on a
+// large cluster, since a leader that was far behind commits much of the log again.
 fn Player.settle(edit self, is_election: Bool = false) {
   loop {
     var joined = Set<NodeId>()

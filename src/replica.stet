@@ -114,10 +114,9 @@ pub fn Replica.commit(edit self, position: Position, entry: Frozen<Entry>) -> Li
   var applied = List<Position>(), next = @first_gap
   while next < @slots.size and next - @first_gap <= @longest_summary {
     invariant if @first_gap < next { @slots[@first_gap] is :gap }
-    invariant every slot in @slots { fits(slot, @disk.size, @longest_summary) }
-    invariant overtakes_safely(@slots)
+
+    // The type's claims hold as it goes, but a slot that it has yet to reach may wait for nothing.
     invariant every at in 0..next { waits_for_a_reason(@slots, at) }
-    invariant every block in 0..@disk.size { @disk[block] == replayed(@slots, block) }
 
     if @slots[next] is :waiting(waiting) and may_apply(@slots, @first_gap, next, waiting) {
       spec before = @slots
