@@ -18,15 +18,10 @@ says.
 9. No command in a script is skipped because of how its lines end.
 
 ## Other rules
-- An entry that has arrived, but isn't known to be committed, is still a gap. A later leader may
-  replace it, so a node goes by the summary.
 - A crash tears nothing. A node saves each step whole, before it sends anything, and a write's
   blocks are saved together with the mark that it was applied. It keeps its term, vote, log and
   disk, and what it knew to be committed.
-- A write covers whole blocks of 16 bytes, and a disk starts as zeros. A leader refuses a write that
-  runs past the end.
-- A write is acknowledged when it's committed, which may be before it's applied.
-- Sizes have no limit but memory. Running out of it ends the program with 102.
+- A leader refuses a write that runs past the end of the disk.
 
 In a run from a seed:
 - A write covers 1 to 4 blocks.

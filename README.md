@@ -1,14 +1,36 @@
 # overtake
 
-Simulates a replicated disk that commits and applies writes around gaps in its log, so that one
-missing message holds up only the writes that it could affect. The blocks, the network and the
-crashes are all made up from a seed, or come from a script of your own. It reports each write that
-overtook, and the final disk.
+This program simulates a disk that several nodes each keep a copy of. The nodes agree on the order
+of writes by keeping a log. Usually a node that misses one message has to hold up every later write
+until that message arrives. Here it holds up only the writes that the missing one could affect.
+
+Use it to see when that helps, and that the disks still end up the same. The writes, the network's
+faults and the crashes are either made up from a seed or given in a script of your own. It reports
+what the nodes did, and then the final disk.
+
+## The words that it uses
+- The *disk* is a row of blocks of 16 bytes, which start as zeros. A *write* covers whole blocks.
+- One node is the *leader*, and the others are its followers. Each election begins a new *term*.
+- The leader puts each write in its *log*, as an *entry*. An entry's number is its place in the log,
+  and a write's number is the order in which the clients made it.
+- An entry is *committed* once a majority of the nodes have it, and its write is then
+  *acknowledged*. A node *applies* a committed write by putting it on its own disk, maybe later.
+- A *gap* is a place in a node's log whose entry the node lacks, or doesn't know to be committed. A
+  later leader could still replace such an entry, so the node doesn't go by it.
+- Each entry carries a *summary*, which says what blocks the few entries before it write. So a node
+  can tell whether a gap could affect a write. `--look-behind` sets how many entries it describes.
+- A write *overtakes* when a node applies it ahead of earlier entries. The node *holds it back*
+  instead if one of those shares a block with it, or is a gap that lies beyond its summary.
+- A new leader begins with a *merge*, which puts the incomplete logs of a majority together into one
+  with no holes. A write that the merge leaves out is *dropped*.
+
+## Running it from a seed
+Build the program, and give it a seed. The same seed and options always give the same run.
 
     stet build
     tmp/main --seed 6 --writes 5 --blocks 8 --crashes 1 --lost 20
 
-prints
+That makes five writes, with one crash and a fifth of the messages lost, and prints:
 
     Seed 6: 3 nodes, 8 blocks of 16 bytes, summaries of 4 entries.
        224 ms  node 0 leads term 1, after merging the logs of nodes 0, 1 (0 recovered, 0 left empty)
@@ -33,38 +55,35 @@ prints
          6  34e95698a4e5fe205d7768ea4f2036ba  write 4
          7  00bf4e8d077872015263ca32fad01d2d  write 4
 
-An entry's number is its place in the log, and a write's is the order in which clients made it.
+The timeline comes first, and its last row is an overtake. The totals follow, and then the disk,
+with the last write to each block.
 
-A merge counts places in the merged log, from the first that the new leader didn't know to be
-committed. A place is *recovered* if it holds a write that the leader's own log didn't have in that
-place. It's *left empty* if it holds no write, even if an earlier merge left it so. Summaries play
-no part in either count, so `--look-behind` changes nothing in a seed's timeline but the overtakes.
+A merge's two counts are of places in the merged log, from the first that the new leader didn't know
+to be committed. A place is *recovered* if it holds a write that the leader's own log didn't have in
+that place. It's *left empty* if it holds no write, even if an earlier merge left it so.
+
+`--look-behind` changes only when writes are applied, and not when they're committed. So it changes
+nothing in a seed's timeline but the overtakes. Here are some more things to try:
 
     tmp/main --help                                  # lists the options
     tmp/main --look-behind 0                         # keeps to log order, so nothing overtakes
     tmp/main --quiet --nodes 5 --writes 100000 --crashes 200
 
-It exits with 1 if a rule is broken or the cluster gets stuck, 2 for a wrong option or a script
-that's unreadable or malformed, 3 if its report can't be written (101 if its help can't), and 141 if
-the reader goes away. A run keeps its whole log in memory: a million writes on three nodes take
-about 4 seconds and 500 MB. Summaries are meant to be short: with 4,000 each for `--look-behind`,
-`--clients` and `--writes`, and 10,000 blocks, a run takes about 4 seconds, and with 8,000 each
-one or two minutes.
-
 ## Playing a script
 `--script FILE` plays your own writes, faults and reads on the same nodes. It takes `--nodes`,
 `--blocks` and `--look-behind`, and refuses the other options. Node 0 starts as the leader of term
 1, and nothing goes wrong unless a line says so. After each line, messages flow until nothing more
-can change. With this in story.txt,
+can change.
 
-    # Node 2 misses one write, and goes on with the others.
+    echo '# Node 2 misses one write, and goes on with the others.
     write 0-1 aa without 2
     write 2 bb
     write 1 cc
     read 2 2-3
-    read 2 1
+    read 2 1' > tmp/story.txt
+    tmp/main --script tmp/story.txt --blocks 4
 
-`tmp/main --script story.txt --blocks 4` prints
+That prints:
 
     line 2: write 0 is entry 0
     line 2: write 0 is acknowledged
@@ -84,10 +103,14 @@ can change. With this in story.txt,
          2  bbbbbbbbbbbbbbbbbbbbbbbbbbbbbbbb  write 1
          3  00000000000000000000000000000000  never written
 
+After a line's own output come the writes that were acknowledged, or dropped by a merge. Then come
+those that each node holds back, or applies after holding back or ahead of other entries. The last
+step, `end`, restarts every node, delivers everything, and elects node 0 if nobody leads.
+
 | Line | What it does |
 |-|-|
 | `write BLOCKS XX` | Fills the blocks, such as `3` or `3-9`, with a hex byte. Writes count from 0, refused ones too. |
-| `write BLOCKS XX without N...` | The same, but those followers miss the entry until it's delivered, or they join a newly elected leader. |
+| `write BLOCKS XX without N...` | The same, but those followers miss the entry. It's *withheld* from them until it's delivered, or they join a newly elected leader. |
 | `copy BLOCKS to TARGET` | Gives the blocks from TARGET on what BLOCKS hold just before, even if the two overlap. It's one write, with the target as its blocks, and takes `without N...` too. |
 | `deliver ENTRY N` | Stops withholding the entry from node N. |
 | `crash N`, `restart N` | Takes the node down, or brings it back. |
@@ -96,8 +119,10 @@ can change. With this in story.txt,
 
 Lines end in LF, CR LF or CR, in any mix and even in a comment, and each of those ends one line.
 Blank lines and those starting with `#` are skipped. If any line is bad, only an error is printed,
-which names the first. `elect` and `read` are refused if the node is down, `write`, `copy` and
-`read` if there's no leader, and `elect` and `read` if no majority is up.
+which names the first.
+
+The commands `elect` and `read` are refused if the node is down, or if no majority is up. The
+commands `write`, `copy` and `read` are refused if there's no leader.
 
 A copy is also refused while the last write to one of its source's blocks is unacknowledged and
 withheld from a follower, since a new leader could drop that write and keep the copy. It names the
@@ -105,41 +130,56 @@ earliest: `refused: entry 1 writes the source, and may yet be dropped`. Deliver 
 again. A copy may take the bytes of a write that's unacknowledged only because too few nodes are up.
 It's then never acknowledged before that write, and is dropped if that write is.
 
-After a line's own output come the writes that were acknowledged, or dropped by a merge. Then come
-those that each node holds back, or applies after holding back or ahead of other entries. The last
-step, `end`, restarts every node, delivers everything, and elects node 0 if nobody leads.
+## Exit codes
+| Code | What it means |
+|-|-|
+| 0 | The run or script ended with every disk right. |
+| 1 | A rule was broken, or the cluster got stuck. |
+| 2 | An option is wrong, or the script is unreadable or malformed. |
+| 3 | The report couldn't be written. |
+| 101 | The help couldn't be written. |
+| 102 | Memory ran out. |
+| 141 | Whatever was reading the output went away. |
 
-Ten thousand lines of short writes take about 0.1 seconds or less on a few nodes, and about 2 on
-301. On 301 they take about 5 if most nodes miss them, or if 150 far-behind nodes are elected in
-turn. Each block of each write stays in memory, so 10,000 writes or copies of 1,000 blocks take
-about a second and 320 MB on three nodes, and about 80 seconds on 301. A thousand of 100,000 blocks
-take about 10 seconds and 3 GB on three.
+## Times and sizes
+Sizes have no limit but memory, which holds every block of every write until the end. These figures
+are rough, and are for three nodes unless they say otherwise.
 
-A copy takes as long as a write to its target, and a look at each entry that the leader hasn't
-applied. A refused one takes only the look, however long it is. For 5,000 copies behind 5,000 such
-entries, that's a second or two, or about 7 if those are scattered over the source.
+| The job | What it takes |
+|-|-|
+| A million writes from a seed | 4 s and 500 MB |
+| 4,000 each for `--look-behind`, `--clients` and `--writes`, on 10,000 blocks | 4 s |
+| The same with 8,000 each | 1 to 2 minutes |
+| A script of 10,000 short writes | 0.1 s or less |
+| The same on 301 nodes | 2 s, or 5 s if most miss them or many far-behind nodes are elected |
+| 10,000 writes or copies of 1,000 blocks | 1 s and 320 MB, or 80 s on 301 nodes |
+| 1,000 writes or copies of 100,000 blocks | 10 s and 3 GB |
+| 5,000 copies behind 5,000 entries that the leader hasn't applied | 1 to 7 s more than as many writes |
 
-## How it works
-- **Committing** (src/nodes.stet). The leader gives each write a place in the log, and a summary of
-  the block ranges of the few entries before it. Followers store entries in any order, and each
-  entry is committed as soon as a majority has it.
-- **Applying** (src/replica.stet). A node applies a committed write unless an earlier one that's
-  still waiting overlaps it, its summary says that a gap overlaps it, or a gap lies beyond its
-  summary.
-- **Changing leader** (src/logs.stet). Each vote brings the voter's log. The winner merges those of
-  the newest term, and puts an empty entry in any hole that's left. A follower adopts the merged log
-  before it stores anything new. So a gap ends up holding either the write that the summaries
-  described, or nothing.
-- **Scripts** (src/player.stet). A message to a node that's down, or about an entry that's withheld,
-  waits in src/relay.stet until it can get through, or its leader goes. What a new leader commits as
-  it's elected goes out in one heartbeat. A read (src/reads.stet) looks straight at the leader's
-  log, with no messages.
-- **Copies** (src/copies.stet). The leader works out the source's bytes from its disk and the rest
-  of its log, and enters them as a plain write. So no node needs the source to apply a copy. To
-  decide whether to refuse one, the player looks at what the script is withholding. Nodes on a real
-  network couldn't, and would have to wait for any uncommitted write that the copy takes.
+As the third row shows, summaries are meant to be short. A copy takes as long as a write to its
+target, plus a look at each entry that the leader hasn't applied. A refused one takes only the look.
 
-## What's proved
+## What's proved, and what's only tested
+In short, these things are proved, whatever crashes and whatever the network loses, repeats or
+reorders:
+- An acknowledged write is never lost, and no two nodes commit different entries at one place.
+- A new leader takes writes only once it has merged the logs of a majority.
+- Writes that share a block are applied in log order, and none overtakes a gap beyond its summary.
+- A node that has committed the whole log has just the disk that the log gives in order.
+- An answered read gives, and a copy takes, each block's last write in the leader's log, if any.
+
+These things are only tested:
+- Work gets done: leaders are elected, writes are committed around gaps, and nodes catch up.
+- A committed write has the bytes that its client sent, and a copy is never kept without the writes
+  that it took its bytes from.
+- The simulated faults happen, a script's lines do what they say, and the report tells it truly.
+
+A referee also watches every run and script, and ends it at the first broken rule.
+
+To check all this, run `stet prove --thorough` and then `stet test --thorough --scripts`. The rest
+of this section has the detail.
+
+### What's proved, in detail
 Of the whole cluster, at every moment of any run or script, whatever crashes and whatever the
 network loses, repeats or reorders (src/guarantees.stet):
 - A term has at most one leader. Only a leader takes writes, and it leads only once it has merged
@@ -182,19 +222,6 @@ Of each node's log and votes (src/logs.stet and src/nodes.stet):
 - A node never goes back a term, or changes its vote within one. A message of an earlier term
   changes nothing, and gets no answer unless it's a heartbeat, whose sender is told the later term.
 
-### How the cluster's proof is laid out
-None of this costs anything at run time.
-1. src/history.stet describes all that the nodes have done, and proves that a *sound* history never
-   has two entries chosen for one position.
-2. src/steps.stet states the protocol as four steps, and proves that each keeps a history sound.
-3. src/evidence.stet says what each message tells of the history, and proves that it stays true.
-4. src/nodes.stet proves that a node takes only those steps, and that its messages are true.
-5. src/simulator.stet and src/player.stet each prove that they deliver only true messages, and that
-   their nodes share one history.
-
-So if you add a message, say in `History.backs` what it means. If you change a node's term, vote or
-log, record the step in its `history`.
-
 ### Where the proofs stop
 - They say that nothing goes wrong, and not that anything gets done. A cluster that never elected a
   leader or committed a write would meet them. Nor do they rule out a panic.
@@ -204,7 +231,7 @@ log, record the step in its `history`.
 - The proofs of reads and copies begin once the node and the blocks are chosen. That those are the
   ones on the script's line, and that the copy is then put in the log, is only tested.
 
-## What's only tested
+### What's only tested, in detail
 - That leaders get elected, that writes get committed and acknowledged, and that every node catches
   up, even one that was cut off and has got to a later term than the leader. A run that stops making
   progress is reported as stuck.
@@ -223,12 +250,7 @@ log, record the step in its `history`.
 - The report, its counts, and the exit codes. No options break a rule, so the tests of exit code 1
   give the command a simulation that fails.
 
-The tests use hand-made changes of leader, and random runs with crashes and faulty networks. One
-works out each run's final disk for itself, from the clients' writes. Random scripts are compared,
-line by line, with a slow model (src/model.tests). Their reads and final disks are also compared
-with the acknowledged writes and copies, carried out afresh in log order.
-
-## What's checked at run time
+### What's checked at run time
 A referee (src/referee.stet) watches every run and script, and ends it at the first broken rule. It
 checks a leader's voters against the votes that were sent, and looks in the nodes' logs for a
 majority when an entry is first committed. It checks that the nodes commit the same entries, that
@@ -237,3 +259,52 @@ order in which each node applies them, and each byte of the final disks. It's pr
 script succeeds unless that last check has passed, and that every node then has the disk that the
 referee expects. How it works that disk out, how a node's blocks are turned into bytes for it, and
 its other checks are only tested.
+
+## How it works
+NOTES.md has the rules that must always hold, and the lesser ones that aren't told here.
+- **Committing** (src/nodes.stet). The leader gives each write a place in the log, and a summary of
+  the block ranges of the few entries before it. Followers store entries in any order, and each
+  entry is committed as soon as a majority has it, which src/holders.stet counts.
+- **Applying** (src/replica.stet). A node applies a committed write unless an earlier one that's
+  still waiting overlaps it, its summary says that a gap overlaps it, or a gap lies beyond its
+  summary.
+- **Changing leader** (src/logs.stet). Each vote brings the voter's log. The winner merges those of
+  the newest term, and puts an empty entry in any hole that's left. A follower adopts the merged log
+  before it stores anything new. So a gap ends up holding either the write that the summaries
+  described, or nothing.
+- **Driving the nodes** (src/cluster.stet). Runs and scripts make their nodes act through one
+  `Cluster`, and end with the same check of the disks, in src/final_disk.stet.
+- **Runs from a seed** (src/simulator.stet). The writes come from src/clients.stet, and
+  src/network.stet loses, delays and repeats the messages.
+- **Scripts** (src/player.stet). A message to a node that's down, or about an entry that's withheld,
+  waits in src/relay.stet until it can get through, or its leader goes. A read (src/reads.stet)
+  looks straight at the leader's log, with no messages. What each step has to report is kept in
+  src/journal.stet.
+- **Copies** (src/copies.stet). The leader works out the source's bytes from its disk and the rest
+  of its log, and enters them as a plain write. So no node needs the source to apply a copy. To
+  decide whether to refuse one, the player looks at what the script is withholding. Nodes on a real
+  network couldn't, and would have to wait for any uncommitted write that the copy takes.
+
+### How the cluster's proof is laid out
+None of this costs anything at run time.
+1. src/history.stet describes all that the nodes have done, and proves that a *sound* history never
+   has two entries chosen for one position.
+2. src/steps.stet states the protocol as four steps, and proves that each keeps a history sound.
+3. src/evidence.stet says what each message tells of the history, and proves that it stays true.
+4. src/nodes.stet proves that a node takes only those steps, and that its messages are true.
+5. src/cluster.stet proves that all the nodes share one history.
+6. src/simulator.stet and src/player.stet each prove that they deliver only true messages.
+
+So if you add a message, say in `History.backs` what it means. If you change a node's term, vote or
+log, record the step in its `history`.
+
+### How the tests are laid out
+- Most modules have their tests beside them, in a .tests file of the same name. Those of the nodes
+  use hand-made changes of leader, on the cluster in src/manual_cluster.tests.
+- src/simulator.tests makes random runs with crashes and faulty networks. One test works out each
+  run's final disk for itself, from the clients' writes.
+- src/player.tests compares random scripts, line by line, with a slow model (src/model.tests). It
+  also compares their reads and final disks with the acknowledged writes and copies, carried out
+  afresh in log order.
+- src/main.tests has the options and exit codes, and src/end_to_end/ has what the command prints.
+- The scripts in test/ run the built program at large sizes, most of them against a time limit.
